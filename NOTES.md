@@ -1,0 +1,16 @@
+# Notes
+
+## Open questions
+- **Should the table really bend this way?** SPEC.md says that its second differences are never negative, so it falls fastest at few arrivals and then levels off. Published runway envelopes usually bend the other way: level at first and then steep, so that the *region under them* is convex. We follow SPEC.md. For such an airport the curve comes out nearly straight, and overstates capacity at both ends.
+- **Is a coarse table acceptable?** Whole movements and those second differences together mean that each step down is a whole number, and no larger than the step before. So the table can't lose "one departure for every two arrivals": it loses one for each arrival, and then none. We keep both rules, and the report says how far the table is from the smooth curve.
+- **How closely should it hug the busiest hours?** SPEC.md doesn't say. We cover 99% of the hours, and `--cover` changes that.
+- **Can two rows be the same hour?** We take every row as an hour of its own, even if its name repeats, as it does when the clocks go back. The report gives each one's line number.
+
+## Rules that must always hold
+1. The table is in whole movements, and never promises more departures for more arrivals.
+2. The table's second differences are never negative.
+3. An hour is reported exactly when its departures exceed the table's value for its arrivals, and by that difference.
+4. Each such hour is reported once, in the order of the input.
+5. Every hour's arrival count has a row in the table, and no row is negative.
+6. The table hugs the busiest hours: it covers the share of hours that was asked for, and wouldn't if it were one departure lower.
+7. A row that can't be read stops the run. No hour is skipped or guessed.
