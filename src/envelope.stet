@@ -1,0 +1,51 @@
+// The table of the most departures that go with each number of arrivals, in whole movements.
+import ./hours { Count }
+
+// `departures` has a row for each arrival count, starting at `fewest_arrivals`.
+pub type Envelope { pub readonly fewest_arrivals: Count, pub readonly departures: List<Int> }
+  claim @departures.size > 0
+  claim every row in @departures { row >= 0 }
+  // It never increases.
+  claim every i in 1..@departures.size { @departures[i] <= @departures[i - 1] }
+  // Its second differences are never negative.
+  claim every i in 2..@departures.size {
+    @departures[i] - 2 * @departures[i - 1] + @departures[i - 2] >= 0
+  }
+
+// Returns the highest table that's nowhere above `heights`, a curve's value at each arrival count.
+//
+// Rounding a convex curve isn't enough: 10, 9.6, 9.2 becomes 10, 10, 9, whose second difference is
+// negative. So this works back from the last row, in steps that are whole and never shrink.
+pub fn Envelope.under(fewest_arrivals: Count, heights: [Size]) -> Envelope {
+  require heights.size > 0
+  claim result.fewest_arrivals == fewest_arrivals and result.departures.size == heights.size
+
+  lowest: Int = heights.min() else panic("there is a height")
+  var rows = List.filled(heights.size, lowest), step = 0
+  for at in reverse 1..rows.size {
+    invariant step >= 0 and every row in rows { row >= 0 }
+    invariant if at < rows.size { step == rows[at - 1] - rows[at] }
+    invariant every i in at..rows.size { rows[i] <= rows[i - 1] }
+    invariant every i in at + 1..rows.size { rows[i] - 2 * rows[i - 1] + rows[i - 2] >= 0 }
+
+    spec last_step = step
+    while stays_under(heights[..at], rows[at], step + 1) {
+      invariant step >= last_step
+
+      step += 1
+    }
+
+    rows[at - 1] = rows[at] + step
+  }
+
+  Envelope { fewest_arrivals, departures: rows }
+}
+
+// Whether a line that leaves `next_row` backward, rising by `step` a row, is under all `heights`.
+fn stays_under(heights: [Size], next_row: Int, step: Int) -> Bool {
+  for at, height in heights {
+    if next_row + step * (heights.size - at) > height { return false }
+  }
+
+  true
+}
