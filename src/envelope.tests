@@ -24,3 +24,16 @@ test "matches the best of every line with a whole slope" (first: u8, rest: List<
 
   expect rows_under(heights) == expected
 }
+
+fn hours_of(counts: [(Count, Count)]) -> List<Hour> {
+  counts.map(((arrivals, departures)) => Hour { line: 0, name: "", arrivals, departures })
+}
+
+test "hours above the table are found in order, and those on it aren't" {
+  hours = hours_of([(7, 8), (5, 10), (6, 7), (5, 30), (7, 8), (7, 7)])
+  expect Envelope.under(5, [10, 8, 7]).exceedances(hours) == [
+    Exceedance { position: 0, limit: 7, excess: 1 },
+    Exceedance { position: 3, limit: 10, excess: 20 },
+    Exceedance { position: 4, limit: 7, excess: 1 },
+  ]
+}
