@@ -1,5 +1,5 @@
 // The table of the most departures that go with each number of arrivals, in whole movements.
-import ./hours { Count, Hour }
+import ./hours { Count, Hour, max_count }
 
 // `departures` has a row for each arrival count, starting at `fewest_arrivals`.
 pub type Envelope { pub readonly fewest_arrivals: Count, pub readonly departures: List<Int> }
@@ -59,6 +59,34 @@ pub fn Envelope.limit(self, arrivals: Count) -> Int {
   require @has_row(arrivals)
 
   @departures[arrivals - @fewest_arrivals]
+}
+
+// Moves the whole table up or down, to the lowest level that leaves at most `allowed` hours above.
+pub fn Envelope.lowest_covering(self, hours: [Hour], allowed: Size) -> Envelope {
+  require allowed < hours.size, every hour in hours { @has_row(hour.arrivals) }
+  claim result.fewest_arrivals == @fewest_arrivals and result.departures.size == @departures.size
+  claim hours.count(hour => hour.departures > result.limit(hour.arrivals)) <= allowed
+
+  // One departure lower, it would leave too many above it.
+  claim hours.count(hour => hour.departures >= result.limit(hour.arrivals)) > allowed
+
+  var too_low = -@departures[0] - 1, enough = max_count
+  while too_low + 1 < enough {
+    invariant too_low < enough
+    invariant @count_above(hours, too_low) > allowed and @count_above(hours, enough) <= allowed
+
+    middle = too_low + (enough - too_low) / 2
+    if @count_above(hours, middle) <= allowed { enough = middle } else { too_low = middle }
+  }
+
+  Envelope { ..self, departures: @departures.map(row => max(row + enough, 0)) }
+}
+
+// Counts the hours that would be above the table if `lift` were added to each row.
+fn Envelope.count_above(self, hours: [Hour], lift: Int) -> Int {
+  require every hour in hours { @has_row(hour.arrivals) }
+
+  hours.count(hour => hour.departures - @limit(hour.arrivals) > lift)
 }
 
 // An hour that went above the table. `position` is its index among the hours.

@@ -37,3 +37,13 @@ test "hours above the table are found in order, and those on it aren't" {
     Exceedance { position: 4, limit: 7, excess: 1 },
   ]
 }
+
+test "the table moves to the lowest level that leaves few enough hours above it" {
+  envelope = Envelope.under(0, [10, 8, 7])
+  hours = hours_of([(0, 15), (1, 9), (2, 8), (2, 4), (0, 1)])
+  expect envelope.lowest_covering(hours, 0).departures == [15, 13, 12]
+  expect envelope.lowest_covering(hours, 1).departures == [11, 9, 8]
+  expect envelope.lowest_covering(hours, 2).departures == [11, 9, 8]  // Two hours tie.
+  expect envelope.lowest_covering(hours, 3).departures == [7, 5, 4]
+  expect envelope.lowest_covering(hours, 4).departures == [1, 0, 0]  // No row goes below zero.
+}
