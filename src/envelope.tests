@@ -1,3 +1,5 @@
+import ./helpers { hours_of }
+
 fn rows_under(heights: [Size]) -> List<Int> { Envelope.under(0, heights).departures }
 
 test "heights that already obey the rules are kept" {
@@ -23,10 +25,6 @@ test "matches the best of every line with a whole slope" (first: u8, rest: List<
   }
 
   expect rows_under(heights) == expected
-}
-
-fn hours_of(counts: [(Count, Count)]) -> List<Hour> {
-  counts.map(((arrivals, departures)) => Hour { line: 0, name: "", arrivals, departures })
 }
 
 test "hours above the table are found in order, and those on it aren't" {
