@@ -27,12 +27,20 @@ pub fn Basis.new(counts: [Count]) -> Basis {
 
   var bends = List<Bend>(), previous = F64(counts[0])
   for number in 1..=bend_count {
-    knot = F64(counts[number * (counts.size - 1) / (bend_count + 1)])
+    knot = quantile(counts, number, bend_count + 1)
     bends.push(Bend { knot, width: max(knot - previous, 1.0) / 3.0 })
     previous = knot
   }
 
   Basis { first: F64(counts[0]), last: F64(counts[counts.size - 1]), bends }
+}
+
+// Returns the point that's `part / whole` of the way through the counts. It may lie between two, so
+// that the bends don't pile up into a kink when there are few counts.
+fn quantile(counts: [Count], part: Int, whole: Int) -> F64 {
+  position = part * (counts.size - 1)
+  (below, above) = (counts[position / whole], counts[position.ceil_div(whole)])
+  F64(below) + F64(above - below) * F64(position % whole) / F64(whole)
 }
 
 // Returns each term's value at this many arrivals. They are all 1 at the first count.

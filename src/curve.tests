@@ -31,6 +31,10 @@ test "a stray count doesn't take the bends with it" {
     == [1.0, 2.0, 3.0, 4.0, 5.0, 6.0, 7.0]
 }
 
+test "the bends spread out between distant counts" {
+  expect Basis([10, 26]).bends.map(bend => bend.knot) == [12.0, 14.0, 16.0, 18.0, 20.0, 22.0, 24.0]
+}
+
 test "the ramp is exact far from its corner, and smooth at it" {
   expect soft_ramp(9999.0, 0.1) == 9999.0 and soft_ramp(-9999.0, 0.1) == 0.0
   x = each(-1e-12, 0.0, 1e-12)
