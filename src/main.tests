@@ -95,3 +95,45 @@ test "damaged input doesn't crash or hang the program" (position: u16, new_byte:
     () => report.render(counted, capacity.estimate(counted, 90)).size,
   )
 }
+
+// Few enough values that hours often tie or repeat.
+type Few = Int where 0 <= it <= 30
+
+// Returns the numbers in each row of a printed section, which begins with a title and a header.
+fn printed_rows(section: Str) -> List<List<Int>> {
+  section.lines()[2..].map(line => line.words().filter_map(word => word.to_int()))
+}
+
+test "what's printed obeys every rule" (first: (Few, Few), rest: List<(Few, Few)>, cover: Cover)
+    with scenarios {
+  counts = rest + [first]
+  input = "arrivals,departures\n" + counts.map(hour => "{hour.0},{hour.1}\n").join("")
+  with_tool(() => {
+    run = run_command("--cover {cover}", input: input)
+    expect run.exit_code == 0
+    sections = run.stdout.split_text("\n\n").list()
+
+    rows = printed_rows(sections[0])
+    for i in 0..rows.size {
+      expect rows[i].size == 2 and rows[i][1] >= 0
+      if i >= 1 {
+        expect rows[i][0] == rows[i - 1][0] + 1 and rows[i][1] <= rows[i - 1][1]
+      }
+
+      if i >= 2 { expect rows[i][1] - 2 * rows[i - 1][1] + rows[i - 2][1] >= 0 }
+    }
+
+    var above = List<List<Int>>(), below = 0
+    for index, (arrivals, departures) in counts {
+      row = rows.first_where(each_row => each_row[0] == arrivals) else panic("a row is missing")
+      if departures < row[1] { below += 1 }
+      if departures > row[1] {
+        above.push([index + 2, arrivals, departures, row[1], departures - row[1]])
+      }
+    }
+
+    expect printed_rows(sections[1]) == above
+    expect sections[2].starts_with("{above.size} of {counts.size} hour")
+    expect below * 10_000 < counts.size * cover.units <= (counts.size - above.size) * 10_000
+  })
+}

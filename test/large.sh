@@ -1,0 +1,45 @@
+#!/bin/sh
+# Runs the built program on a year, a century and the widest counts, and checks the rules on what
+# it prints.
+set -eu
+
+# make_hours HOURS MOST_ARRIVALS MOST_DEPARTURES writes hours under a curved capacity, with a few
+# well above it.
+make_hours() {
+  awk -v hours="$1" -v most_arrivals="$2" -v most_departures="$3" 'BEGIN {
+    srand(1)
+    print "hour,arrivals,departures"
+    for (hour = 0; hour < hours; hour++) {
+      arrivals = hour % (most_arrivals + 1)
+      capacity = most_departures * (0.2 + 0.6 * exp(-3 * arrivals / most_arrivals))
+      printf "h%d,%d,%d\n", hour, arrivals, hour % 997 ? capacity * rand() : most_departures
+    }
+  }' > hours.csv
+}
+
+check_report() {
+  "$PROGRAM" hours.csv > report
+  awk '
+    function refuse(why) { print why ": " $0 > "/dev/stderr"; exit 1 }
+    FILENAME == "report" && NF == 2 && $1 ~ /^[0-9]+$/ {
+      if ($1 != rows++) refuse("a row is missing")
+      limit[$1] = $2
+      if ($1 >= 1 && $2 > limit[$1 - 1]) refuse("the table rises")
+      if ($1 >= 2 && $2 - 2 * limit[$1 - 1] + limit[$1 - 2] < 0) refuse("the table is not convex")
+    }
+    FILENAME != "report" && FNR > 1 && $3 > limit[$2] {
+      print FNR, $2, $3, limit[$2], $3 - limit[$2], $1
+    }
+  ' report FS=, hours.csv > expected
+  awk '$6 ~ /^h[0-9]/ { $1 = $1; print }' report > reported
+  diff expected reported
+  [ -s reported ]
+  [ $(($(wc -l < reported) * 100)) -lt "$(wc -l < hours.csv)" ]
+}
+
+make_hours 8784 50 80
+check_report
+make_hours 876600 50 80
+check_report
+make_hours 50000 9999 9999
+check_report
