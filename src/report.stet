@@ -39,6 +39,6 @@ fn exceedance_table(hours: [Hour], above: [Exceedance]) -> Text {
 }
 
 fn summary(total: Int, above: Int, largest_gap: F64) -> Text {
-  "{above} of {total.with_noun("hour", "hours")} went above the envelope.\n"
+  "{above.with_commas()} of {total.with_noun("hour", "hours")} went above the envelope.\n"
     + "The table differs from the smooth curve by up to {largest_gap.to_fixed(1)} departures.\n"
 }
