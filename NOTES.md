@@ -2,7 +2,7 @@
 
 ## Open questions
 - **Should the table really bend this way?** SPEC.md says that its second differences are never negative, so it falls fastest at few arrivals and then levels off. Published runway envelopes usually bend the other way: level at first and then steep, so that the *region under them* is convex. We follow SPEC.md. For such an airport the curve comes out nearly straight, and overstates capacity at both ends.
-- **Is a coarse table acceptable?** Whole movements and those second differences together mean that each step down is a whole number, and no larger than the step before. So the table can't lose "one departure for every two arrivals": it loses one for each arrival, and then none. We keep both rules, and the report says how far the table is from the smooth curve.
+- **Is a coarse table acceptable?** Whole movements and those second differences together mean that each step down is a whole number, and no larger than the step before. So the table can't lose "one departure for every two arrivals": it loses one for each arrival, and then none. A true capacity that falls evenly from 50 to 25 over 50 arrivals gets a table that falls from about 60 to 36 and stays there. We keep both rules, and the report says how far the table is from the smooth curve.
 - **How closely should it hug the busiest hours?** SPEC.md doesn't say. We cover 99% of the hours, and `--cover` changes that.
 - **Can two rows be the same hour?** We take every row as an hour of its own, even if its name repeats, as it does when the clocks go back. The report gives each one's line number.
 
@@ -14,3 +14,11 @@
 5. Every hour's arrival count has a row in the table, and no row is negative.
 6. The table hugs the busiest hours: it covers the share of hours that was asked for, and wouldn't if it were one departure lower.
 7. A row that can't be read stops the run. No hour is skipped or guessed.
+
+## Other rules
+- The table runs from the fewest arrivals in the input to the most, with every count between. It doesn't guess beyond them.
+- A count above 9,999 is refused. SPEC.md gives no limit, but the table needs a row for each arrival count.
+- Column names are matched in any case and order. Blank lines, and spaces around a count or a name, are ignored. A blank count is refused.
+- The order of the rows doesn't change the table.
+- `--cover` takes up to two decimal places. The number of hours that it allows above the table is rounded down.
+- Control characters in an hour's name are printed as U+FFFD.
