@@ -28,12 +28,7 @@ pub fn Envelope.under(fewest_arrivals: Count, heights: [Size]) -> Envelope {
     invariant every i in at..rows.size { rows[i] <= rows[i - 1] }
     invariant every i in at + 1..rows.size { rows[i] - 2 * rows[i - 1] + rows[i - 2] >= 0 }
 
-    spec last_step = step
-    while stays_under(heights[..at], rows[at], step + 1) {
-      invariant step >= last_step
-
-      step += 1
-    }
+    while stays_under(heights[..at], rows[at], step + 1) { step += 1 }
 
     rows[at - 1] = rows[at] + step
   }
@@ -72,7 +67,6 @@ pub fn Envelope.lowest_covering(self, hours: [Hour], allowed: Size) -> Envelope 
 
   var too_low = -@departures[0] - 1, enough = max_count
   while too_low + 1 < enough {
-    invariant too_low < enough
     invariant @count_above(hours, too_low) > allowed and @count_above(hours, enough) <= allowed
 
     middle = too_low + (enough - too_low) / 2
