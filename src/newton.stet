@@ -1,5 +1,4 @@
 // Minimizes a smooth convex function of a curve's shape, by Newton iteration.
-import arrays
 import extra/dual { Dual }
 import ./curve { Shape, term_count }
 
@@ -61,7 +60,9 @@ fn backtrack(
 
 fn expand(shape: Shape, objective: fn([SecondOrder; term_count]) -> SecondOrder) -> Expansion {
   at = objective(Dual.variables(Dual.variables(shape.weights)))
-  Expansion { value: at.v.v, gradient: at.v.d, hessian: arrays.map(at.d, row => row.d) }
+  var hessian = [[0.0; term_count]; term_count]
+  for index, slope in at.d { hessian[index] = slope.d }
+  Expansion { value: at.v.v, gradient: at.v.d, hessian }
 }
 
 fn dot(a: Vector, b: Vector) -> F64 {
