@@ -36,7 +36,7 @@ It exits with 0 when it has printed a report, 1 for bad input, 2 for a bad optio
 2. The curve becomes a table of whole movements: the highest one under the rounded curve that never increases and has no negative second difference.
 3. The table moves up or down to the lowest level that covers enough hours.
 
-**Read the report's last line.** Such a table can only fall in whole steps that never grow, so it can't follow a slope such as half a departure per arrival, and may then overstate capacity by ten departures or so at its ends. Nor can a convex curve follow an airport whose capacity is level at first and then drops. NOTES.md has both as open questions.
+**Read the report's last line.** Such a table can only fall in whole steps that never grow, so it can't follow a slope such as half a departure per arrival, and may then overstate capacity by ten departures or so at its ends. Nor can a convex curve follow an airport whose capacity is level at first and then drops, which that line does not measure. NOTES.md has both as open questions.
 
 ## What's proved
 - The table never increases, its second differences are never negative, and no row is negative.
