@@ -18,7 +18,7 @@
 ## Other rules
 - The table runs from the fewest arrivals in the input to the most, with every count between. It doesn't guess beyond them.
 - A count above 9,999 is refused. SPEC.md gives no limit, but the table needs a row for each arrival count.
-- Column names are matched in any case and order. Blank lines, and spaces around a count or a name, are ignored. A blank count is refused.
+- Column names are matched in any case and order. Lines that are empty or hold only spaces are ignored, and so are spaces around a count or a name, quoted or not. A blank count is refused, even if its whole row is commas.
 - The order of the rows doesn't change the table.
 - `--cover` takes up to two decimal places. The number of hours that it allows above the table is rounded down.
 - Control characters in an hour's name are printed as U+FFFD.

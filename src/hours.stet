@@ -31,9 +31,32 @@ pub fn parse(input: [u8]) -> List<Hour> {
   claim if succeeds { result.size > 0 }
 
   text = input.utf8() else fail Problem.not_utf8
-  hours = read_rows(text) catch csv.ParseError(error) { fail Problem.not_csv(error) }
+  hours = read_rows(without_padding(text)) catch csv.ParseError(error) {
+    fail Problem.not_csv(error)
+  }
+
   if hours.is_empty() { fail Problem.no_hours }
   hours
+}
+
+// Drops the spaces that the CSV reader would refuse: those around a quoted cell, and those that are
+// alone on a line. Every line keeps its number.
+fn without_padding(text: Str) -> Text {
+  // The repair is slow, and most files have no quotes.
+  if not text.has('"') { return empty_blank_lines(text) }
+  empty_blank_lines(csv.repair(text, ',', csv.Leniency { trim_around_quotes: true }))
+}
+
+fn empty_blank_lines(text: Str) -> Text {
+  var kept = "", quotes = 0
+  for index, line in text.split('\n') {
+    if index > 0 { kept.push('\n') }
+    is_inside_cell = quotes % 2 == 1
+    if is_inside_cell or not line.is_blank() { kept.add(line) }
+    quotes += line.bytes.count(byte => byte == '"')
+  }
+
+  kept
 }
 
 fn read_rows(text: Str) -> List<Hour> {

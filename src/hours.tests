@@ -10,6 +10,35 @@ test "a spreadsheet's byte-order mark and quotes are read" {
     == [Hour { line: 2, name: "May 1, 8am", arrivals: 1, departures: 2 }]
 }
 
+test "a line of spaces is ignored wherever it is, and still has a line number" {
+  (blank, end) = (each("", " ", " \t ", "\u{a0}"), each("\n", "\r\n"))
+  expect parse([blank, "arrivals,departures", blank, "1,2", blank, blank, "3,4", blank].join(end))
+    == [
+      Hour { line: 4, name: "", arrivals: 1, departures: 2 },
+      Hour { line: 7, name: "", arrivals: 3, departures: 4 },
+    ]
+}
+
+test "a line of spaces inside a quoted name is part of the name" {
+  expect parse("hour,arrivals,departures\n\"a\"\"\n \nb\",1,2\n \nc,3,4") == [
+    Hour { line: 2, name: "a\"\n \nb", arrivals: 1, departures: 2 },
+    Hour { line: 6, name: "c", arrivals: 3, departures: 4 },
+  ]
+}
+
+test "spaces around a quoted count or name are ignored" {
+  expect parse("arrivals, \"departures\", hour\n \"1\" , 2, \"May 1, 8am\" \n")
+    == [Hour { line: 2, name: "May 1, 8am", arrivals: 1, departures: 2 }]
+}
+
+test "a row of blank cells isn't a blank line" {
+  expect parse("arrivals,departures\n1,2\n , \n") fails :bad_count(3, "arrivals")
+  expect parse("arrivals,departures\n1,2\n\" \"\n") fails :not_csv(csv.ParseError {
+    line: 3,
+    kind: :wrong_cell_count,
+  })
+}
+
 test "every row is an hour, even if it repeats" (counts: List<(Count, Count)>) {
   rows = counts + counts + [(0, 0)]
   hours = parse("arrivals,departures\n" + rows.map(row => "{row.0},{row.1}\n").join(""))
@@ -28,5 +57,50 @@ test "input that isn't a table of hours is refused" {
   expect parse("hour,arrivals\n1,2\n") fails :missing_column("departures")
   expect parse("arrivals,departures\n") fails :no_hours
   expect parse("arrivals,departures\n1\n") fails :not_csv(_)
+  expect parse("arrivals,departures\n1,2\r") fails :not_csv(_)
   expect parse("arrivals,departures,Arrivals\n1,2,3\n") fails :not_csv(_)
+}
+
+// How a row is written. The hour that's read from it mustn't depend on these.
+data Layout { is_padded: Bool, is_quoted: Bool, ends_in_cr: Bool, follows_blank_line: Bool }
+
+fn Layout.write(self, cells: [Text]) -> Text {
+  (space, quote) = (if @is_padded { " " } else { "" }, if @is_quoted { "\"" } else { "" })
+  end = if @ends_in_cr { "\r\n" } else { "\n" }
+  row = cells.map(cell => "{space}{quote}{cell}{quote}{space}").join(",") + end
+  if @follows_blank_line { "{space}{end}{row}" } else { row }
+}
+
+test "every row is read with its line number, and one bad row anywhere stops the run" (
+  header: Layout,
+  first: (Count, Count, Layout),
+  rest: List<(Count, Count, Layout)>,
+  pick: u8,
+) {
+  var rows: List<Text> = [header.write(["departures", "hour", "arrivals"])]
+  var expected = List<Hour>()
+  for index, (arrivals, departures, layout) in rest + [first] {
+    rows.push(layout.write(["{departures}", "h{index}", "{arrivals}"]))
+    expected.push(Hour { line: rows.join("").count("\n"), name: "h{index}", arrivals, departures })
+  }
+
+  expect parse(rows.join("")) == expected
+
+  at = 1 + pick % rows.size
+  line = rows[..at].join("").count("\n") + 1
+  (row, problem) = each(
+    ("1,h,x\n", Problem.bad_count(line, "arrivals")),
+    (",h,1\n", Problem.bad_count(line, "departures")),
+    ("1,h\n", Problem.not_csv(csv.ParseError { line, kind: :wrong_cell_count })),
+    ("1,h,1,1\n", Problem.not_csv(csv.ParseError { line, kind: :wrong_cell_count })),
+    ("1,h\"h,1\n", Problem.not_csv(csv.ParseError { line, kind: :bare_quote })),
+  )
+
+  rows.insert(at, row)
+  _ = parse(rows.join("")) catch found {
+    expect found == problem
+    return
+  }
+
+  panic("the bad row was accepted")
 }
