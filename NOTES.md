@@ -1,8 +1,8 @@
 # Notes
 
 ## Open questions
-- **Should the table really bend this way?** SPEC.md says that its second differences are never negative, so it falls fastest at few arrivals and then levels off. Published runway envelopes usually bend the other way: level at first and then steep, so that the *region under them* is convex. We follow SPEC.md. For such an airport the curve comes out nearly straight, and overstates capacity at both ends.
-- **Is a coarse table acceptable?** Whole movements and those second differences together mean that each step down is a whole number, and no larger than the step before. So the table can't lose "one departure for every two arrivals": it loses one for each arrival, and then none. A true capacity that falls evenly from 50 to 25 over 50 arrivals gets a table that falls from about 60 to 36 and stays there. We keep both rules, and the report says how far the table is from the smooth curve.
+- **Should the table really bend this way?** SPEC.md says that its second differences are never negative, so it falls fastest at few arrivals and then levels off. Published runway envelopes usually bend the other way: level at first and then steep, so that the *region under them* is convex. We follow SPEC.md. For such an airport the curve comes out nearly straight, and overstates capacity at both ends. One that takes 50 departures with up to 30 arrivals, and only 10 with 50 arrivals, gets a table that still promises 49 with 50 arrivals.
+- **Is a coarse table acceptable?** Whole movements and those second differences together mean that each step down is a whole number, and no larger than the step before. So the table can't lose "one departure for every two arrivals": it loses one for each arrival, and then none. A true capacity that falls evenly from 50 to 25 over 50 arrivals gets a table that falls from 60 to 35 and stays there. We keep both rules, and the report says how far the table is from the smooth curve.
 - **How closely should it hug the busiest hours?** SPEC.md doesn't say. We cover 99% of the hours, and `--cover` changes that.
 - **Can two rows be the same hour?** We take every row as an hour of its own, even if its name repeats, as it does when the clocks go back. The report gives each one's line number.
 

@@ -1,14 +1,61 @@
-import ./helpers { hours_of, year_at }
+import ./helpers { Airport, hours_of }
 
 test "a capacity that obeys the rules is recovered exactly" {
-  capacity = estimate(year_at(arrivals => 60.0 - arrivals), 99)
+  capacity = estimate(Airport.straight.year(), 99)
   expect capacity.envelope.departures == List.filled_by(51, arrivals => 60 - arrivals)
   expect capacity.largest_gap() < 0.5
 }
 
 test "a curved capacity is followed as closely as whole steps allow" {
-  capacity = estimate(year_at(arrivals => 15.0 + 50.0 * (-arrivals / 15.0).exp()), 99)
+  capacity = estimate(Airport.curved.year(), 99)
   expect capacity.largest_gap() < 4.0
+}
+
+// Returns the rows for 0, 10, 20, 30, 40 and 50 arrivals.
+fn every_tenth_row(airport: Airport) -> List<Int> {
+  envelope = estimate(airport.year(), 99).envelope
+  List.filled_by(6, tens => envelope.limit(10 * tens))
+}
+
+// NOTES.md quotes some of these figures in its open questions.
+test "a capacity that falls by a fraction gets the whole steps on either side of it" {
+  expect every_tenth_row(:slight) == [53, 48, 48, 48, 48, 48]  // Really 50 to 45.
+  expect every_tenth_row(:half) == [60, 50, 40, 35, 35, 35]    // Really 50 to 25.
+  expect every_tenth_row(:steep) == [100, 80, 60, 45, 35, 25]  // Really 90 to 15.
+}
+
+test "a capacity that's level and then steep gets a table that's nearly level" {
+  // It's really 50, 50, 50, 50, 30, 10, but no convex table can bend that way.
+  expect every_tenth_row(:level_then_steep) == [55, 49, 49, 49, 49, 49]
+}
+
+// The hours that may be above the table gather at its corners, so it can dip a little there.
+test "no row is more than three departures below the true capacity" {
+  airport = each(Airport.all)
+  for arrivals, row in estimate(airport.year(), 99).envelope.departures {
+    expect F64(row) >= airport.capacity(F64(arrivals)) - 3.0
+  }
+}
+
+// Without fitting a curve, tries each table that falls by `step + 1` as far as a corner, and then
+// by `step`. Returns the least sum of rows among those that leave at most 87 of the hours above.
+fn best_total(hours: [Hour]) -> Int {
+  var best = Int.max_value()
+  for step in 0..=2 {
+    for corner in 0..50 {
+      rows = List.filled_by(51, arrivals => step * (50 - arrivals) + max(corner - arrivals, 0))
+      var excesses = hours.map(hour => hour.departures - rows[hour.arrivals])
+      excesses.sort_by_int(excess => -excess)
+      best = min(best, rows.sum(row => max(row + excesses[87], 0)))
+    }
+  }
+
+  best
+}
+
+test "on average, a row is within one departure of the best table that a search finds" {
+  hours = each(Airport.all).year()
+  expect estimate(hours, 99).envelope.departures.sum() - best_total(hours) <= 51
 }
 
 test "the table runs from the fewest arrivals to the most, with no gaps" {

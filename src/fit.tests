@@ -1,15 +1,4 @@
-import ./helpers { hours_of, year_at }
-
-type Airport = flat | gentle | straight | curved
-
-fn Airport.capacity(self, arrivals: F64) -> F64 {
-  match self {
-    :flat => 40.0
-    :gentle => 50.0 - 0.4 * arrivals
-    :straight => 60.0 - arrivals
-    :curved => 15.0 + 50.0 * (-arrivals / 15.0).exp()
-  }
-}
+import ./helpers { Airport, hours_of }
 
 fn worst_miss(heights: [F64], airport: Airport) -> F64 {
   var worst = 0.0
@@ -21,21 +10,19 @@ fn worst_miss(heights: [F64], airport: Airport) -> F64 {
 }
 
 test "a year's curve is within half a departure of the true capacity" {
-  airport = each(Airport.all)
-  hours = year_at(arrivals => airport.capacity(arrivals))
-  expect worst_miss(fit_curve(hours, 87, 0, 50), airport) < 0.5
+  airport: Airport = each(:flat, :slight, :gentle, :half, :straight, :steep, :curved)
+  expect worst_miss(fit_curve(airport.year(), 87, 0, 50), airport) < 0.5
 }
 
 test "a sharp corner in the capacity is rounded from above, and the rest is followed" {
-  hours = year_at(arrivals => max(70.0 - 2.0 * arrivals, 30.0))
-  for arrivals, height in fit_curve(hours, 87, 0, 50) {
+  for arrivals, height in fit_curve(Airport.steep_then_level.year(), 87, 0, 50) {
     miss = height - F64(max(70 - 2 * arrivals, 30))
     if 18 <= arrivals <= 23 { expect 0.0 < miss < 3.1 } else { expect miss.abs() < 1.0 }
   }
 }
 
 test "a few freak hours don't pull the curve away" {
-  var hours = year_at(arrivals => Airport.curved.capacity(arrivals))
+  var hours = Airport.curved.year()
   hours.append(hours_of([(0, 9999), (25, 400), (50, 90), (9999, 20)]))
   expect worst_miss(fit_curve(hours, 87, 0, 9999), :curved) < 1.0
 }
@@ -46,7 +33,7 @@ test "when departures rise with arrivals, the curve is level with the busiest ho
 }
 
 test "the order of the hours makes no difference" {
-  hours = year_at(arrivals => Airport.curved.capacity(arrivals))
+  hours = Airport.curved.year()
   expect fit_curve(hours, 87, 0, 50) == fit_curve(hours.reversed(), 87, 0, 50)
 }
 

@@ -6,16 +6,42 @@ pub fn hours_of(counts: [(Count, Count)]) -> List<Hour> {
   counts.map(((arrivals, departures)) => Hour { line: 0, name: "", arrivals, departures })
 }
 
+pub type Airport =
+  | flat
+  | slight
+  | gentle
+  | half
+  | straight
+  | steep
+  | curved
+  | steep_then_level
+  | level_then_steep
+
+// Returns the most departures that its runways really handle with this many arrivals.
+pub fn Airport.capacity(self, arrivals: F64) -> F64 {
+  match self {
+    :flat => 40.0
+    :slight => 50.0 - 0.1 * arrivals
+    :gentle => 50.0 - 0.4 * arrivals
+    :half => 50.0 - 0.5 * arrivals
+    :straight => 60.0 - arrivals
+    :steep => 90.0 - 1.5 * arrivals
+    :curved => 15.0 + 50.0 * (-arrivals / 15.0).exp()
+    :steep_then_level => max(70.0 - 2.0 * arrivals, 30.0)
+    :level_then_steep => min(50.0, 110.0 - 2.0 * arrivals)
+  }
+}
+
 // A year at an airport that takes up to 50 arrivals. A third of its hours are quiet nights, and the
 // others use from 60% to all of the departures that `capacity` gives for their arrivals.
-pub fn year_at(capacity: fn(F64) -> F64) -> List<Hour> {
+pub fn Airport.year(self) -> List<Hour> {
   var rng = random.new(1), counts = List<(Count, Count)>()
   for hour in 0..8760 {
     if hour % 24 < 8 {
       counts.push((rng.below(5), rng.below(5)))
     } else {
       arrivals = rng.between(0, 50)
-      departures = capacity(F64(arrivals)) * (0.6 + 0.4 * rng.float())
+      departures = @capacity(F64(arrivals)) * (0.6 + 0.4 * rng.float())
       counts.push((arrivals, departures.round().to_int() else panic("it's a small number")))
     }
   }
