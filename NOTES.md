@@ -17,6 +17,7 @@
 
 ## Other rules
 - The table runs from the fewest arrivals in the input to the most, with every count between. It doesn't guess beyond them.
+- A stray arrival count doesn't stretch the smooth curve. A count is stray if it's among the 1% of hours with the most arrivals, or the fewest, and is cut off from the others by a gap of more than one plus an eighth of the range that's left without those two 1%. So a file of under 100 hours has none. Its hour is still covered or reported like any other. Beyond the curve, the table stays level toward more arrivals and carries on its first step toward fewer, and the report's last line leaves those rows out. But the curve does start at the fewest arrivals if the stray hours there have more departures than all the others, and are too many to leave above the table.
 - A count above 9,999 is refused. SPEC.md gives no limit, but the table needs a row for each arrival count.
 - Column names are matched in any case and order. Lines that are empty or hold only spaces are ignored, and so are spaces around a count or a name, quoted or not. A blank count is refused, even if its whole row is commas.
 - The order of the rows doesn't change the table.

@@ -6,8 +6,9 @@ import ./hours { Count, Hour }
 // The percentage of hours that have to be on or below the table.
 pub type Cover = Decimal(2) where 0 < it <= 100, "must be above 0 and at most 100"
 
-// `curve` has the smooth curve's height for each of the envelope's rows.
-pub data Capacity { envelope: Envelope, curve: List<F64> }
+// `curve` has the smooth curve's height at each arrival count from `curve_start`. It may not reach
+// the envelope's ends, if those are stray counts.
+pub data Capacity { envelope: Envelope, curve_start: Count, curve: List<F64> }
 
 pub fn estimate(hours: [Hour], cover: Cover) -> Capacity {
   require hours.size > 0
@@ -34,9 +35,13 @@ pub fn estimate(hours: [Hour], cover: Cover) -> Capacity {
 
   allowed = allowed_above(hours.size, cover)
   (fewest, most) = arrival_range(hours)
-  curve = fit.fit_curve(hours, allowed, fewest, most)
-  envelope = Envelope.under(fewest, curve.map(whole)).lowest_covering(hours, allowed)
-  Capacity { envelope, curve }
+  (low, last) = range_without_strays(hours)
+
+  // If the table has to cover a busy hour with few arrivals, it's better bent than lifted whole.
+  first = if count_busier_before(hours, low) > allowed { fewest } else { low }
+  curve = fit.fit_curve(hours, allowed, first, last)
+  envelope = Envelope.under(first, curve.map(whole)).extended(fewest, most)
+  Capacity { envelope: envelope.lowest_covering(hours, allowed), curve_start: first, curve }
 }
 
 spec fn is_enough(covered: Int, total: Int, cover: Cover) -> Bool {
@@ -51,13 +56,42 @@ fn arrival_range(hours: [Hour]) -> (Count, Count) {
   (fewest.arrivals, most.arrivals)
 }
 
+// Returns the arrival counts to fit the curve between. A stray count would stretch it over rows
+// that have no hours, and the table's whole steps would follow it there, and tilt all of the other
+// rows.
+//
+// A count is stray if it's among the outer hundredth of the hours, and a wide gap cuts it off.
+fn range_without_strays(hours: [Hour]) -> (Count, Count) {
+  var counts = hours.map(hour => hour.arrivals)
+  counts.sort_by_int(count => count)
+
+  var first = counts.size / 100, last = counts.size - 1 - first
+  widest_gap = (counts[last] - counts[first]) / 8 + 1
+  while first > 0 and counts[first] - counts[first - 1] <= widest_gap { first -= 1 }
+  while last + 1 < counts.size and counts[last + 1] - counts[last] <= widest_gap { last += 1 }
+  (counts[first], counts[last])
+}
+
+// Counts the hours with fewer arrivals than `first`, and more departures than any of the others.
+fn count_busier_before(hours: [Hour], first: Count) -> Int {
+  var busiest = 0
+  for hour in hours {
+    if hour.arrivals >= first { busiest = max(busiest, hour.departures) }
+  }
+
+  hours.count(hour => hour.departures > busiest)
+}
+
 fn whole(height: F64) -> Size {
   height.round().to_int() else panic("a curve that has converged is finite")
 }
 
-// Returns the most that any row differs from the smooth curve.
+// Returns the most that the table differs from the smooth curve, anywhere along that curve.
 pub fn Capacity.largest_gap(self) -> F64 {
   var largest = 0.0
-  for at, row in @envelope.departures { largest = max(largest, (F64(row) - @curve[at]).abs()) }
+  for at, height in @curve {
+    largest = max(largest, (F64(@envelope.limit(@curve_start + at)) - height).abs())
+  }
+
   largest
 }

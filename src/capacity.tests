@@ -58,6 +58,62 @@ test "on average, a row is within one departure of the best table that a search 
   expect estimate(hours, 99).envelope.departures.sum() - best_total(hours) <= 51
 }
 
+// Returns the most that adding the `freaks` moves any row of the table for these hours.
+fn largest_shift(hours: [Hour], freaks: [(Count, Count)], cover: Cover) -> Int {
+  before = estimate(hours, cover).envelope
+  after = estimate(hours + hours_of(freaks), cover).envelope
+  hours.map(hour => (after.limit(hour.arrivals) - before.limit(hour.arrivals)).abs()).max()
+    else panic("there is an hour")
+}
+
+test "one hour with 100 arrivals doesn't move a year's rows" {
+  expect largest_shift(Airport.half.year(), [(100, 10)], each(99, 100)) == 0
+}
+
+test "quiet hours with stray arrival counts don't move any airport's rows" {
+  freaks: List<(Count, Count)> =
+    each([(60, 0)], [(9999, 0)], List.filled_by(10, at => (100 + 37 * at, at)))
+
+  expect largest_shift(each(Airport.all).year(), freaks, 99) == 0
+}
+
+// These use up some of the 87 hours that may be above the table, so it has to move a little.
+test "a few impossibly busy hours move no row by more than two departures" {
+  freaks: List<(Count, Count)> = [(0, 9999), (25, 400), (50, 90), (100, 200), (9999, 20)]
+  expect largest_shift(each(Airport.all).year(), freaks, 99) <= 2
+}
+
+test "an hour when a busy airport was closed doesn't move its rows" {
+  days = each(Airport.all).year().filter(hour => hour.arrivals >= 20)
+  expect largest_shift(days, [(0, 0)], each(99, 100)) == 0
+}
+
+test "stray counts get rows, and are covered like any other hour" {
+  days = Airport.straight.year().filter(hour => hour.arrivals >= 20)
+  capacity = estimate(days + hours_of([(0, 40), (70, 10)]), 100)
+  expect capacity.envelope.departures == List.filled_by(71, arrivals => max(60 - arrivals, 10))
+  expect capacity.curve_start == 20 and capacity.curve.size == 31
+}
+
+test "a busy hour with few arrivals bends the table if it has to be covered, and not otherwise" {
+  days = Airport.straight.year().filter(hour => hour.arrivals >= 20)
+  expect largest_shift(days, [(0, 90)], 99) == 0
+  envelope = estimate(days + hours_of([(0, 90)]), 100).envelope
+  expect (envelope.limit(0), envelope.limit(30), envelope.limit(40)) == (90, 30, 20)
+}
+
+// Returns the range that's fitted, for 100 hours with 20 arrivals, 100 with 60, and these others.
+fn range_with(others: [Count]) -> (Count, Count) {
+  usual = List.filled(100, 20) + List.filled(100, 60)
+  range_without_strays(hours_of(others.map(count => (count, 0)) + usual.map(count => (count, 0))))
+}
+
+test "a count is only stray if it's both rare and cut off by a wide gap" {
+  expect range_with([14, 66]) == (14, 66) and range_with([13, 67]) == (20, 60)
+  expect range_with([8, 14, 66, 72]) == (8, 72) and range_with([7, 14, 66, 73]) == (14, 66)
+  expect range_with([0, 0, 99, 99]) == (20, 60) and range_with([0, 0, 0, 99, 99, 99]) == (0, 99)
+}
+
 test "the table runs from the fewest arrivals to the most, with no gaps" {
   envelope = estimate(hours_of([(34, 12), (30, 20)]), 100).envelope
   expect envelope.fewest_arrivals == 30 and envelope.departures == [20, 16, 14, 13, 12]

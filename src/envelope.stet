@@ -45,6 +45,24 @@ fn stays_under(heights: [Size], next_row: Int, step: Int) -> Bool {
   true
 }
 
+// Adds rows so that the table runs from `fewest` arrivals to `most`. It carries on its first step
+// toward fewer arrivals, which is the least that keeps it convex, and stays level toward more.
+pub fn Envelope.extended(self, fewest: Count, most: Count) -> Envelope {
+  require fewest <= @fewest_arrivals, @fewest_arrivals + @departures.size - 1 <= most
+
+  first_step = if @departures.size > 1 { @departures[0] - @departures[1] } else { 0 }
+  departures = List.filled_by(most - fewest + 1, row => {
+    at = fewest + row - @fewest_arrivals
+    if at < 0 {
+      @departures[0] - at * first_step
+    } else {
+      @departures[min(at, @departures.size - 1)]
+    }
+  })
+
+  Envelope { fewest_arrivals: fewest, departures }
+}
+
 pub fn Envelope.has_row(self, arrivals: Count) -> Bool {
   @fewest_arrivals <= arrivals < @fewest_arrivals + @departures.size
 }

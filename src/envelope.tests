@@ -27,6 +27,12 @@ test "matches the best of every line with a whole slope" (first: u8, rest: List<
   expect rows_under(heights) == expected
 }
 
+test "an extended table carries on its first step, and stays level after its last row" {
+  extended = Envelope.under(5, [10, 8, 7]).extended(3, 9)
+  expect extended.fewest_arrivals == 3 and extended.departures == [14, 12, 10, 8, 7, 7, 7]
+  expect Envelope.under(5, [7]).extended(4, 6).departures == [7, 7, 7]
+}
+
 test "hours above the table are found in order, and those on it aren't" {
   hours = hours_of([(7, 8), (5, 10), (6, 7), (5, 30), (7, 8), (7, 7)])
   expect Envelope.under(5, [10, 8, 7]).exceedances(hours) == [

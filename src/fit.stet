@@ -14,13 +14,16 @@ const final_softness = 0.1
 // The hours that share an arrival count.
 type Column { terms: [F64; term_count], hours_by_departures: Map<Count, Int> }
 
-// Returns the curve's height at each arrival count from `fewest` to `most`, which span the hours.
-// It leaves about `allowed` hours above it.
+// Returns the curve's height at each arrival count from `fewest` to `most`. It leaves about
+// `allowed` hours above it.
+//
+// An hour with more arrivals counts as having `most`, since its departures would go with those too.
+// One with fewer says nothing about this range, and is left out.
 pub fn fit_curve(hours: [Hour], allowed: Size, fewest: Count, most: Count) -> List<F64> {
   require allowed < hours.size, fewest <= most
   claim if succeeds { result.size == most - fewest + 1 }
 
-  tallies = tally(hours)
+  tallies = tally(hours, fewest, most)
   basis = Basis(tallies.keys().sorted())
   columns = tallies.map((arrivals, hours_by_departures) => Column {
     terms: basis.terms(arrivals),
@@ -40,10 +43,11 @@ pub fn fit_curve(hours: [Hour], allowed: Size, fewest: Count, most: Count) -> Li
 
 // Counts the hours by arrivals and then by departures. Sorting first means that the order of the
 // input can't change the order of any sum, and so the rounding.
-fn tally(hours: [Hour]) -> Map<Count, Map<Count, Int>> {
+fn tally(hours: [Hour], fewest: Count, most: Count) -> Map<Count, Map<Count, Int>> {
   var tallies = Map<Count, Map<Count, Int>>()
   for (arrivals, departures) in hours.map(hour => (hour.arrivals, hour.departures)).sorted() {
-    tallies.get_or_insert(arrivals, Map()).increment(departures)
+    if arrivals < fewest { continue }
+    tallies.get_or_insert(min(arrivals, most), Map()).increment(departures)
   }
 
   tallies
