@@ -19,6 +19,11 @@ pub type Envelope { pub readonly fewest_arrivals: Count, pub readonly departures
 pub fn Envelope.under(fewest_arrivals: Count, heights: [Size]) -> Envelope {
   require heights.size > 0
   claim result.fewest_arrivals == fewest_arrivals and result.departures.size == heights.size
+  claim every at, height in heights { result.departures[at] <= height }
+
+  // The last row and each step are as great as they can be. `under_is_highest` builds on this.
+  claim heights.has(result.departures[heights.size - 1])
+  claim every at in 1..heights.size { is_steepest(heights, result.departures, at) }
 
   lowest: Int = heights.min() else panic("there is a height")
   var rows = List.filled(heights.size, lowest), step = 0
@@ -27,8 +32,16 @@ pub fn Envelope.under(fewest_arrivals: Count, heights: [Size]) -> Envelope {
     invariant if at < rows.size { step == rows[at - 1] - rows[at] }
     invariant every i in at..rows.size { rows[i] <= rows[i - 1] }
     invariant every i in at + 1..rows.size { rows[i] - 2 * rows[i - 1] + rows[i - 2] >= 0 }
+    invariant rows[rows.size - 1] == lowest
+    invariant every i in at - 1..rows.size { rows[i] <= heights[i] }
+    invariant line_fits(heights, at - 1, rows[at - 1], step)
+    invariant every i in at..rows.size { is_steepest(heights, rows, i) }
 
-    while stays_under(heights[..at], rows[at], step + 1) { step += 1 }
+    while stays_under(heights[..at], rows[at], step + 1) {
+      invariant line_fits(heights, at, rows[at], step)
+
+      step += 1
+    }
 
     rows[at - 1] = rows[at] + step
   }
@@ -38,6 +51,8 @@ pub fn Envelope.under(fewest_arrivals: Count, heights: [Size]) -> Envelope {
 
 // Whether a line that leaves `next_row` backward, rising by `step` a row, is under all `heights`.
 fn stays_under(heights: [Size], next_row: Int, step: Int) -> Bool {
+  claim result == line_fits(heights, heights.size, next_row, step)
+
   for at, height in heights {
     if next_row + step * (heights.size - at) > height { return false }
   }
@@ -45,10 +60,86 @@ fn stays_under(heights: [Size], next_row: Int, step: Int) -> Bool {
   true
 }
 
+// Whether the line that's `row` high at `from`, and `step` higher at each place before, is under
+// the heights before `from`.
+spec fn line_fits(heights: [Size], from: Int, row: Int, step: Int) -> Bool {
+  every at, height in heights {
+    if at < from { row + step * (from - at) <= height }
+  }
+}
+
+// Whether the step down to the row `at` would break through the heights if it were one greater.
+spec fn is_steepest(heights: [Size], rows: [Int], at: Int) -> Bool {
+  0 < at < rows.size and not line_fits(heights, at, rows[at], rows[at - 1] - rows[at] + 1)
+}
+
+// No other table that's nowhere above the heights has a higher row than `Envelope.under` gives.
+pub proof fn under_is_highest(fewest_arrivals: Count, heights: [Size], other: Envelope) {
+  require other.departures.size == heights.size
+  require every at, height in heights { other.departures[at] <= height }
+  claim every at, row in Envelope.under(fewest_arrivals, heights).departures {
+    other.departures[at] <= row
+  }
+
+  spec rows = Envelope.under(fewest_arrivals, heights).departures
+  prove every at in 0..heights.size { other.departures[at] <= rows[at] } by {
+    row_is_highest(heights, rows, other, at)
+  }
+}
+
+// If `other` were higher at `at` but not at the next row, its step there would be the greater. It's
+// convex, so it would go on rising at least that fast, and break through the heights.
+proof fn row_is_highest(heights: [Size], rows: [Int], other: Envelope, at: Int) {
+  require rows.size == heights.size == other.departures.size, 0 <= at < rows.size
+  require every i, height in heights { other.departures[i] <= height }
+  require any height in heights { height == rows[rows.size - 1] }
+  require every i in 1..rows.size { is_steepest(heights, rows, i) }
+  claim other.departures[at] <= rows[at]
+  decreases rows.size - at
+
+  if at == rows.size - 1 {
+    prove every i in 0..rows.size { other.departures[at] <= other.departures[i] } by {
+      never_rises(other, i, at)
+    }
+  } else {
+    row_is_highest(heights, rows, other, at + 1)
+    spec step = rows[at] - rows[at + 1] + 1
+    if other.departures[at] > rows[at] {
+      prove every i in 0..=at { rows[at + 1] + step * (at + 1 - i) <= other.departures[i] } by {
+        keeps_rising(other, i, at, step)
+      }
+
+      prove line_fits(heights, at + 1, rows[at + 1], step)
+      prove is_steepest(heights, rows, at + 1)
+    }
+  }
+}
+
+proof fn never_rises(envelope: Envelope, from: Int, to: Int) {
+  require 0 <= from <= to < envelope.departures.size
+  claim envelope.departures[to] <= envelope.departures[from]
+  decreases to - from
+
+  if from < to { never_rises(envelope, from + 1, to) }
+}
+
+// Going back from the row `to`, each step is at least as great as the one after that row.
+proof fn keeps_rising(envelope: Envelope, from: Int, to: Int, step: Int) {
+  require 0 <= from <= to < envelope.departures.size - 1
+  require envelope.departures[to] - envelope.departures[to + 1] >= step
+  claim envelope.departures[from] - envelope.departures[from + 1] >= step
+  claim envelope.departures[from] >= envelope.departures[to] + step * (to - from)
+  decreases to - from
+
+  if from < to { keeps_rising(envelope, from + 1, to, step) }
+}
+
 // Adds rows so that the table runs from `fewest` arrivals to `most`. It carries on its first step
 // toward fewer arrivals, which is the least that keeps it convex, and stays level toward more.
 pub fn Envelope.extended(self, fewest: Count, most: Count) -> Envelope {
   require fewest <= @fewest_arrivals, @fewest_arrivals + @departures.size - 1 <= most
+  claim result.fewest_arrivals == fewest and result.departures.size == most - fewest + 1
+  claim every at, row in @departures { result.departures[@fewest_arrivals - fewest + at] == row }
 
   first_step = if @departures.size > 1 { @departures[0] - @departures[1] } else { 0 }
   departures = List.filled_by(most - fewest + 1, row => {
