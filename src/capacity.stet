@@ -16,6 +16,23 @@ pub fn estimate(hours: [Hour], cover: Cover) -> Capacity {
     every hour in hours { result.envelope.has_row(hour.arrivals) }
   }
 
+  // Its first and last rows are for arrival counts that occurred, so it doesn't guess beyond them.
+  claim if succeeds {
+    (any hour in hours { hour.arrivals == result.envelope.fewest_arrivals }) and any hour in hours {
+      hour.arrivals == result.envelope.fewest_arrivals + result.envelope.departures.size - 1
+    }
+  }
+
+  // A planner who asks to cover every hour is never told that one of them was impossible.
+  claim if succeeds and cover == 100 {
+    every hour in hours { hour.departures <= result.envelope.limit(hour.arrivals) }
+  }
+
+  // Whatever the fit does, the table isn't clear of all the hours. Some hour really reached it.
+  claim if succeeds {
+    any hour in hours { hour.departures >= result.envelope.limit(hour.arrivals) }
+  }
+
   // The table covers that share of the hours, and wouldn't if it were one departure lower.
   claim if succeeds {
     is_enough(

@@ -171,6 +171,11 @@ pub fn Envelope.lowest_covering(self, hours: [Hour], allowed: Size) -> Envelope 
   claim result.fewest_arrivals == @fewest_arrivals and result.departures.size == @departures.size
   claim hours.count(hour => hour.departures > result.limit(hour.arrivals)) <= allowed
 
+  // Every row moves by the same amount, except that none goes below zero.
+  claim any lift: Int {
+    every at, row in @departures { result.departures[at] == max(row + lift, 0) }
+  }
+
   // One departure lower, it would leave too many above it.
   claim hours.count(hour => hour.departures >= result.limit(hour.arrivals)) > allowed
 
@@ -182,7 +187,9 @@ pub fn Envelope.lowest_covering(self, hours: [Hour], allowed: Size) -> Envelope 
     if @count_above(hours, middle) <= allowed { enough = middle } else { too_low = middle }
   }
 
-  Envelope { ..self, departures: @departures.map(row => max(row + enough, 0)) }
+  departures = @departures.map(row => max(row + enough, 0))
+  prove every at, row in @departures { departures[at] == max(row + enough, 0) }
+  Envelope { ..self, departures }
 }
 
 // Counts the hours that would be above the table if `lift` were added to each row.
