@@ -2,6 +2,7 @@
 import ./envelope { Envelope }
 import ./fit
 import ./hours { Count, Hour }
+import ./newton
 
 // The percentage of hours that have to be on or below the table.
 pub type Cover = Decimal(2) where 0 < it <= 100, "must be above 0 and at most 100"
@@ -10,7 +11,12 @@ pub type Cover = Decimal(2) where 0 < it <= 100, "must be above 0 and at most 10
 // the envelope's ends, if those are stray counts.
 pub data Capacity { envelope: Envelope, curve_start: Count, curve: List<F64> }
 
-pub fn estimate(hours: [Hour], cover: Cover) -> Capacity {
+// Fails if any round of the fit needs more than `max_steps` Newton steps.
+pub fn estimate(
+  hours: [Hour],
+  cover: Cover,
+  max_steps: Size = newton.default_max_steps,
+) -> Capacity {
   require hours.size > 0
   claim if succeeds {
     every hour in hours { result.envelope.has_row(hour.arrivals) }
@@ -56,7 +62,7 @@ pub fn estimate(hours: [Hour], cover: Cover) -> Capacity {
 
   // If the table has to cover a busy hour with few arrivals, it's better bent than lifted whole.
   first = if count_busier_before(hours, low) > allowed { fewest } else { low }
-  curve = fit.fit_curve(hours, allowed, first, last)
+  curve = fit.fit_curve(hours, allowed, first, last, max_steps)
   envelope = Envelope.under(first, curve.map(whole)).extended(fewest, most)
   Capacity { envelope: envelope.lowest_covering(hours, allowed), curve_start: first, curve }
 }

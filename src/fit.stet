@@ -19,7 +19,13 @@ type Column { terms: [F64; term_count], hours_by_departures: Map<Count, Int> }
 //
 // An hour with more arrivals counts as having `most`, since its departures would go with those too.
 // One with fewer says nothing about this range, and is left out.
-pub fn fit_curve(hours: [Hour], allowed: Size, fewest: Count, most: Count) -> List<F64> {
+pub fn fit_curve(
+  hours: [Hour],
+  allowed: Size,
+  fewest: Count,
+  most: Count,
+  max_steps: Size = newton.default_max_steps,
+) -> List<F64> {
   require allowed < hours.size, fewest <= most
   claim if succeeds { result.size == most - fewest + 1 }
 
@@ -31,7 +37,7 @@ pub fn fit_curve(hours: [Hour], allowed: Size, fewest: Count, most: Count) -> Li
   })
 
   // Lowering the curve pays until 1 / penalty hours are above it. The half breaks the tie.
-  shape = fit_shape(columns, penalty: 1.0 / (F64(allowed) + 0.5))
+  shape = fit_shape(columns, penalty: 1.0 / (F64(allowed) + 0.5), max_steps: max_steps)
 
   var heights = List<F64>()
   for arrivals in fewest..=most {
@@ -55,7 +61,7 @@ fn tally(hours: [Hour], fewest: Count, most: Count) -> Map<Count, Map<Count, Int
 
 // Newton's method stalls at a sharp corner unless it starts nearby. So this begins with a very soft
 // penalty, and starts each sharper one from the last answer.
-fn fit_shape(columns: [Column], penalty: F64) -> Shape {
+fn fit_shape(columns: [Column], penalty: F64, max_steps: Size) -> Shape {
   var softness = final_softness
   for column in columns {
     for departures, _ in column.hours_by_departures { softness = max(softness, F64(departures)) }
@@ -63,7 +69,7 @@ fn fit_shape(columns: [Column], penalty: F64) -> Shape {
 
   var shape = Shape { weights: [softness; term_count] }
   loop {
-    shape = newton.minimize(shape, tolerance: softness * 1e-5, weights => {
+    shape = newton.minimize(shape, tolerance: softness * 1e-5, max_steps: max_steps, weights => {
       cost(weights, columns, penalty, softness)
     })
 

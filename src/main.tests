@@ -76,6 +76,15 @@ test "a missing file or a bad option exits with 2" with scenarios {
   })
 }
 
+fn main_with_one_step() -> u8 { run(max_steps: 1) }
+
+test "a fit that doesn't converge prints no table, and exits with 4" with scenarios {
+  scenarios.run(main_with_one_step, autostart: false, () => {
+    expect run_command("", input: morning.utf8_lossy())
+      == CommandResult { exit_code: 4, stderr: "runway: the fit didn't converge\n" }
+  })
+}
+
 test "a reader that goes away ends the tool with 141" with scenarios {
   with_tool(() => {
     process = start_command("morning.csv")
@@ -109,9 +118,9 @@ test "what's printed obeys every rule" (first: (Few, Few), rest: List<(Few, Few)
   counts = rest + [first]
   input = "arrivals,departures\n" + counts.map(hour => "{hour.0},{hour.1}\n").join("")
   with_tool(() => {
-    run = run_command("--cover {cover}", input: input)
-    expect run.exit_code == 0
-    sections = run.stdout.split_text("\n\n").list()
+    ran = run_command("--cover {cover}", input: input)
+    expect ran.exit_code == 0
+    sections = ran.stdout.split_text("\n\n").list()
 
     rows = printed_rows(sections[0])
     for i in 0..rows.size {

@@ -11,7 +11,7 @@ type Vector = [F64; term_count]
 type Matrix = [Vector; term_count]
 type Expansion { value: F64, gradient: Vector, hessian: Matrix }
 
-const max_steps = 200
+pub const default_max_steps = 200
 const max_halvings = 60
 
 // Stops once a further step would gain less than about `tolerance`. The objective is only called
@@ -19,6 +19,7 @@ const max_halvings = 60
 pub fn minimize(
   start: Shape,
   tolerance: F64,
+  max_steps: Size,
   objective: fn([SecondOrder; term_count]) -> SecondOrder,
 ) -> Shape {
   require start.is_allowed()

@@ -19,7 +19,7 @@ test "one step solves a quadratic whose weights are coupled" {
 
 test "a step that would make a weight negative is shortened" {
   // Each `100 w - ln w` is least at 0.01, and a whole step from 1 lands at -98.
-  found = minimize(ones, 1e-12, weights => {
+  found = minimize(ones, 1e-12, default_max_steps, weights => {
     var cost = SecondOrder(0)
     for weight in weights { cost += weight * 100.0 - weight.ln() }
     cost
@@ -29,8 +29,8 @@ test "a step that would make a weight negative is shortened" {
 }
 
 test "an objective with no minimum is reported, and not taken as solved" {
-  expect minimize(ones, 1e-6, weights => -weights[0]) fails NoConvergence {}
-  expect minimize(ones, 1e-6, weights => {
+  expect minimize(ones, 1e-6, default_max_steps, weights => -weights[0]) fails NoConvergence {}
+  expect minimize(ones, 1e-6, default_max_steps, weights => {
     var cost = SecondOrder(0)
     for weight in weights { cost -= weight.ln() }
     cost
