@@ -1,6 +1,8 @@
 // These tests run the real main on a simulated machine.
 import tasks
 import server/scenarios { CommandResult, run_command, start_command }
+import ./helpers
+import ./hours { Count }
 
 const morning: [u8] = embed "../examples/morning.csv"
 
@@ -53,6 +55,10 @@ test "bad input prints no table, and says what's wrong" with scenarios {
   (input, message) = each(
     ("arrivals,departures\n1,2\n3,x\n", "line 3: departures must be a whole number from 0 to 9999"),
     ("arrivals,departures\n1,\"2\n", "line 2: a quote isn't closed"),
+    (
+      "arrivals,departures\n \n1,2\n3\n",
+      "line 4: a row has a different number of cells than the header",
+    ),
     ("1,2\n", "the header has no column called arrivals"),
     ("arrivals,departures\n", "the input has no hours"),
   )
@@ -60,6 +66,20 @@ test "bad input prints no table, and says what's wrong" with scenarios {
   with_tool(() => {
     expect run_command("", input: input)
       == CommandResult { exit_code: 1, stderr: "runway: {message}\n" }
+  })
+}
+
+test "input that isn't UTF-8 is refused" with scenarios {
+  with_tool(() => {
+    expect run_command("", input: concat([morning, [0xff], ",1,2\n"]))
+      == CommandResult { exit_code: 1, stderr: "runway: the input isn't UTF-8 text\n" }
+  })
+}
+
+test "--cover takes two decimal places, and no more" with scenarios {
+  with_tool(() => {
+    expect run_command("morning.csv --cover 90.01").stdout.contains("\n0 of 10 hours went")
+    expect run_command("morning.csv --cover 90.001").exit_code == 2
   })
 }
 
@@ -113,36 +133,81 @@ fn printed_rows(section: Str) -> List<List<Int>> {
   section.lines()[2..].map(line => line.words().filter_map(word => word.to_int()))
 }
 
+fn as_csv(counts: [(Count, Count)]) -> Text {
+  "arrivals,departures\n" + counts.map(hour => "{hour.0},{hour.1}\n").join("")
+}
+
+// Runs the command on these hours, and checks every rule on the report that it prints.
+fn check_report(counts: [(Count, Count)], cover: Cover) {
+  ran = run_command("--cover {cover}", input: as_csv(counts))
+  expect ran.exit_code == 0 and ran.stderr == ""
+  sections = ran.stdout.split_text("\n\n").list()
+  expect sections.size == 3
+
+  rows = printed_rows(sections[0])
+  seen = counts.map(hour => hour.0).sorted()
+  expect rows[0][0] == seen[0] and rows[rows.size - 1][0] == seen[seen.size - 1]
+  for i in 0..rows.size {
+    expect rows[i].size == 2 and rows[i][1] >= 0
+    if i >= 1 {
+      expect rows[i][0] == rows[i - 1][0] + 1 and rows[i][1] <= rows[i - 1][1]
+    }
+
+    if i >= 2 { expect rows[i][1] - 2 * rows[i - 1][1] + rows[i - 2][1] >= 0 }
+  }
+
+  var above = List<List<Int>>(), below = 0
+  for index, (arrivals, departures) in counts {
+    row = rows.first_where(each_row => each_row[0] == arrivals) else panic("a row is missing")
+    if departures < row[1] { below += 1 }
+    if departures > row[1] {
+      above.push([index + 2, arrivals, departures, row[1], departures - row[1]])
+    }
+  }
+
+  expect printed_rows(sections[1]) == above
+  expect below * 10_000 < counts.size * cover.units <= (counts.size - above.size) * 10_000
+
+  // The smooth curve isn't printed, so this fits it again to measure the printed rows against.
+  fitted = capacity.estimate(helpers.hours_of(counts), cover)
+  var gap = 0.0
+  for row in rows {
+    if fitted.curve.get(row[0] - fitted.curve_start) is some(height) {
+      gap = max(gap, max(F64(row[1]) - height, height - F64(row[1])))
+    }
+  }
+
+  total = if counts.size == 1 { "1 hour" } else { "{counts.size.with_commas()} hours" }
+  expect sections[2]
+    == "{above.size.with_commas()} of {total} went above the envelope.\n"
+      + "The table differs from the smooth curve by up to {gap.to_fixed(1)} departures.\n"
+
+  // The order of the rows changes neither the table nor the summary.
+  reordered = run_command("--cover {cover}", input: as_csv(counts.reversed())).stdout
+  expect reordered.starts_with("{sections[0]}\n\n") and reordered.ends_with("\n{sections[2]}")
+}
+
 test "what's printed obeys every rule" (first: (Few, Few), rest: List<(Few, Few)>, cover: Cover)
     with scenarios {
-  counts = rest + [first]
-  input = "arrivals,departures\n" + counts.map(hour => "{hour.0},{hour.1}\n").join("")
+  counts = (rest + [first]).map(hour => (Count(hour.0), Count(hour.1)))
+  with_tool(() => check_report(counts, cover))
+}
+
+// Generated lists are too short for any count to be stray, so this adds them to a month of hours.
+test "what's printed obeys every rule when some counts are stray" (
+  airport: helpers.Airport,
+  strays: [(u8, u8); 2],
+  cover: Cover,
+) with scenarios {
+  days = airport.year()[..720].filter(hour => hour.arrivals >= 20)
+  var counts = days.map(hour => (hour.arrivals, hour.departures))
+  for (arrivals, departures) in strays { counts.push((arrivals, departures)) }
+  with_tool(() => check_report(counts, each(cover, 100)))
+}
+
+test "by default, one hour in a hundred may be above the table" with scenarios {
+  counts = List<(Count, Count)>.filled_by(10_000, departures => (1, departures))
   with_tool(() => {
-    ran = run_command("--cover {cover}", input: input)
-    expect ran.exit_code == 0
-    sections = ran.stdout.split_text("\n\n").list()
-
-    rows = printed_rows(sections[0])
-    for i in 0..rows.size {
-      expect rows[i].size == 2 and rows[i][1] >= 0
-      if i >= 1 {
-        expect rows[i][0] == rows[i - 1][0] + 1 and rows[i][1] <= rows[i - 1][1]
-      }
-
-      if i >= 2 { expect rows[i][1] - 2 * rows[i - 1][1] + rows[i - 2][1] >= 0 }
-    }
-
-    var above = List<List<Int>>(), below = 0
-    for index, (arrivals, departures) in counts {
-      row = rows.first_where(each_row => each_row[0] == arrivals) else panic("a row is missing")
-      if departures < row[1] { below += 1 }
-      if departures > row[1] {
-        above.push([index + 2, arrivals, departures, row[1], departures - row[1]])
-      }
-    }
-
-    expect printed_rows(sections[1]) == above
-    expect sections[2].starts_with("{above.size} of {counts.size} hour")
-    expect below * 10_000 < counts.size * cover.units <= (counts.size - above.size) * 10_000
+    expect run_command("", input: as_csv(counts)).stdout.contains("\n100 of 10,000 hours went")
   })
 }

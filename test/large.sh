@@ -27,6 +27,12 @@ check_report() {
       if ($1 >= 1 && $2 > limit[$1 - 1]) refuse("the table rises")
       if ($1 >= 2 && $2 - 2 * limit[$1 - 1] + limit[$1 - 2] < 0) refuse("the table is not convex")
     }
+    FILENAME != "report" && FNR > 1 {
+      if (!($2 in limit)) refuse("an hour has no row")
+      hours++
+      if ($3 >= limit[$2]) reached++
+    }
+    END { if (reached * 100 <= hours) refuse("the table could be lower") }
     FILENAME != "report" && FNR > 1 && $3 > limit[$2] {
       print FNR, $2, $3, limit[$2], $3 - limit[$2], $1
     }
@@ -43,3 +49,11 @@ make_hours 876600 50 80
 check_report
 make_hours 50000 9999 9999
 check_report
+
+# Two stray hours make the table as long as it can be, but change none of a year's own rows.
+make_hours 8760 50 80
+check_report
+head -n 53 report > year
+printf 'h8760,100,10\nh8761,9999,0\n' >> hours.csv
+check_report
+head -n 53 report | diff year -
