@@ -30,6 +30,9 @@ pub fn Problem.message(self) -> Text {
 pub fn parse(input: [u8]) -> List<Hour> {
   claim if succeeds { result.size > 0 }
 
+  // A row that can't be read stops the run.
+  claim if succeeds { csv.Reader.next never failed and read_count never failed }
+
   text = input.utf8() else fail Problem.not_utf8
   hours = read_rows(without_padding(text)) catch csv.ParseError(error) {
     fail Problem.not_csv(error)
@@ -64,9 +67,19 @@ fn read_rows(text: Str) -> List<Hour> {
   reader.rename_columns(name => name.trim().lower_ascii())
   arrivals_at = find_column(reader.names, "arrivals")
   departures_at = find_column(reader.names, "departures")
+  read_to_end(edit reader, arrivals_at, departures_at)
+}
+
+fn read_to_end(edit reader: csv.Reader, arrivals_at: Int, departures_at: Int) -> List<Hour> {
+  // No row is skipped. Each call that finds one adds an hour, and the last call finds none.
+  claim if succeeds {
+    last csv.Reader.next returned false and result.size == csv.Reader.next.calls.size - 1
+  }
 
   var hours = List<Hour>()
   while reader.next() {
+    invariant hours.size == csv.Reader.next.calls.size
+
     hours.push(Hour {
       line: reader.line,
       name: join_cells(reader.row, except: [arrivals_at, departures_at]),
@@ -83,6 +96,15 @@ fn find_column(names: [Text], wanted: Str) -> Int {
 }
 
 fn read_count(reader: csv.Reader, column: Int) -> Count {
+  // A count is the number in its cell, and is never guessed or clamped.
+  claim if succeeds {
+    reader.row[column].trim().parse_digits(10) is some(number) and result == number
+  }
+
+  claim if reader.row[column].trim().parse_digits(10) is some(number) and number <= 9999 {
+    succeeds
+  }
+
   if reader.row[column].trim().parse_digits(10) is some(number)
       and Count.of(number) is some(count) {
     return count

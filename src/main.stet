@@ -19,6 +19,25 @@ fn main() -> u8 { run(newton.default_max_steps) }
 
 // No known input keeps the fit from converging, so a test gets there by allowing fewer steps.
 fn run(max_steps: Size) -> u8 {
+  // The table is fitted to all of the hours that were read, for the cover that was asked for.
+  claim before capacity.estimate(fitted, cover, _) {
+    (last hours.parse(_) returned parsed and fitted == parsed)
+      and any cli.read<Options>(_, _, _, _, _) returned chosen { cover == chosen.cover }
+  }
+
+  // The report is made from that table and the same hours.
+  claim before report.render(listed, shown) {
+    last capacity.estimate(fitted, _, _) returned found
+      and listed == fitted
+      and identical(shown, found)
+  }
+
+  // Apart from --help, it prints nothing without a report, and exits with 0 only after all of one.
+  claim if not report.render called and not cli.report called { io.printed() == "".bytes }
+  claim if result == 0 and not cli.report called {
+    last report.render(_, _) returned text and io.printed() == text.bytes
+  }
+
   options = cli.read<Options>("runway") catch e { return cli.report(e) }
   input = io.reader_or_stdin(options.file?.path()).read_all() catch e {
     return report_error(2, "{e}")
