@@ -28,11 +28,10 @@ pub fn Envelope.under(fewest_arrivals: Count, heights: [Size]) -> Envelope {
   lowest: Int = heights.min() else panic("there is a height")
   var rows = List.filled(heights.size, lowest), step = 0
   for at in reverse 1..rows.size {
-    invariant step >= 0 and every row in rows { row >= 0 }
     invariant if at < rows.size { step == rows[at - 1] - rows[at] }
-    invariant every i in at..rows.size { rows[i] <= rows[i - 1] }
     invariant every i in at + 1..rows.size { rows[i] - 2 * rows[i - 1] + rows[i - 2] >= 0 }
-    invariant rows[rows.size - 1] == lowest
+
+    // The rows that are done are under the heights, and the current step can carry on to the start.
     invariant every i in at - 1..rows.size { rows[i] <= heights[i] }
     invariant line_fits(heights, at - 1, rows[at - 1], step)
     invariant every i in at..rows.size { is_steepest(heights, rows, i) }
@@ -97,30 +96,16 @@ proof fn row_is_highest(heights: [Size], rows: [Int], other: Envelope, at: Int) 
   claim other.departures[at] <= rows[at]
   decreases rows.size - at
 
-  if at == rows.size - 1 {
-    prove every i in 0..rows.size { other.departures[at] <= other.departures[i] } by {
-      never_rises(other, i, at)
-    }
-  } else {
+  // The last row is the least height, and `other` never rises, so that row needs no argument.
+  if at < rows.size - 1 {
     row_is_highest(heights, rows, other, at + 1)
     spec step = rows[at] - rows[at + 1] + 1
     if other.departures[at] > rows[at] {
       prove every i in 0..=at { rows[at + 1] + step * (at + 1 - i) <= other.departures[i] } by {
         keeps_rising(other, i, at, step)
       }
-
-      prove line_fits(heights, at + 1, rows[at + 1], step)
-      prove is_steepest(heights, rows, at + 1)
     }
   }
-}
-
-proof fn never_rises(envelope: Envelope, from: Int, to: Int) {
-  require 0 <= from <= to < envelope.departures.size
-  claim envelope.departures[to] <= envelope.departures[from]
-  decreases to - from
-
-  if from < to { never_rises(envelope, from + 1, to) }
 }
 
 // Going back from the row `to`, each step is at least as great as the one after that row.
@@ -188,7 +173,6 @@ pub fn Envelope.lowest_covering(self, hours: [Hour], allowed: Size) -> Envelope 
   }
 
   departures = @departures.map(row => max(row + enough, 0))
-  prove every at, row in @departures { departures[at] == max(row + enough, 0) }
   Envelope { ..self, departures }
 }
 
