@@ -32,6 +32,11 @@ test "when departures rise with arrivals, the curve is level with the busiest ho
   expect heights.all(height => (height - 30.0).abs() < 0.5)
 }
 
+test "an hour past the range counts as being at its end, and one before it is left out" {
+  expect fit_curve(hours_of([(0, 90), (5, 30), (10, 20), (99, 25)]), 0, 5, 10)
+    == fit_curve(hours_of([(5, 30), (10, 20), (10, 25)]), 0, 5, 10)
+}
+
 test "the order of the hours makes no difference" {
   hours = Airport.curved.year()
   expect fit_curve(hours, 87, 0, 50) == fit_curve(hours.reversed(), 87, 0, 50)
