@@ -57,7 +57,7 @@ Of reading and printing, this much is proved.
 - The report's text, including its last two lines. The tests read the printed report back, and check the table's rules, the list and the summary on generated hours. They check the table and the list for up to a century of hours.
 - That the smooth curve is convex and decreasing, and is close to the true capacity of simulated airports whose capacity is convex.
 - How closely the table's shape hugs the busiest hours, on a simulated year at each of nine airports. Their capacities are level, straight, curved, falling by fractions, or level and then steep. No row is more than three departures below the true capacity, and on average a row is at most one above the best table with a single corner that a plain search finds.
-- Which counts are stray, and that freak hours leave the other rows alone. In those years, at the default cover, up to ten quiet hours with stray counts move no row, and five impossibly busy ones move none by more than two. A file of under 100 hours has no such protection.
+- Which counts are stray, and that freak hours leave the other rows alone. In those years, at the default cover, one or ten quiet hours with stray counts move no row, and five impossibly busy ones move none by more than two. A file of under 100 hours has no such protection.
 - That the order of the rows doesn't change the table, and the messages and exit codes for errors.
 
 ## What's checked on each run

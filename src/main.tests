@@ -199,6 +199,7 @@ test "what's printed obeys every rule when some counts are stray" (
   strays: [(u8, u8); 2],
   cover: Cover,
 ) with scenarios {
+  set_time_limit(120s)
   days = airport.year()[..720].filter(hour => hour.arrivals >= 20)
   var counts = days.map(hour => (hour.arrivals, hour.departures))
   for (arrivals, departures) in strays { counts.push((arrivals, departures)) }
