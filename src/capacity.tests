@@ -6,6 +6,16 @@ test "a capacity that obeys the rules is recovered exactly" {
   expect capacity.largest_gap() < 0.5
 }
 
+test "an airport that's limited to 20 movements isn't promised 21" {
+  hours = hours_of(List.filled_by(8760, hour => (hour % 21, 20 - hour % 21)))
+  expect estimate(hours, 99).envelope.departures == List.filled_by(21, arrivals => 20 - arrivals)
+}
+
+test "an airport that's limited to 40 departures isn't promised 41" {
+  counts = List<(Count, Count)>.filled_by(720, hour => (hour % 11, 40)) + List.filled(8040, (0, 40))
+  expect estimate(hours_of(counts), 99).envelope.departures == List.filled(11, 40)
+}
+
 test "a curved capacity is followed as closely as whole steps allow" {
   capacity = estimate(Airport.curved.year(), 99)
   expect capacity.largest_gap() < 4.0
