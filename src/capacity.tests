@@ -16,6 +16,29 @@ test "an airport that's limited to 40 departures isn't promised 41" {
   expect estimate(hours_of(counts), 99).envelope.departures == List.filled(11, 40)
 }
 
+type Step = Int where 0 <= it <= 3
+type Doublings = Int where 0 <= it <= 11
+type Crowds = List<Doublings> where 1 <= it.size <= 40
+
+// Each arrival count has from one to thousands of hours at the limit, and too many to leave above.
+test "a straight limit that's reached at every arrival count is the table" (
+  fewest: u8,
+  last_row: u8,
+  step: Step,
+  crowds: Crowds,
+) {
+  cover: Cover = each(99, 100)
+  spare = if cover == 100 { 0 } else { crowds.sum(doublings => 1 << doublings) / 50 + 1 }
+  limits = List.filled_by(crowds.size, at => last_row + step * (crowds.size - 1 - at))
+
+  var counts = List<(Count, Count)>()
+  for at, doublings in crowds {
+    counts.grow_by((1 << doublings) + spare, (fewest + at, limits[at]))
+  }
+
+  expect estimate(hours_of(counts), cover).envelope.departures == limits
+}
+
 test "a curved capacity is followed as closely as whole steps allow" {
   capacity = estimate(Airport.curved.year(), 99)
   expect capacity.largest_gap() < 4.0
