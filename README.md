@@ -22,7 +22,7 @@ line  arrivals  departures  envelope  excess  hour
    6         5          19        13       6  09:00
 
 1 of 10 hours went above the envelope.
-The table differs from the smooth curve by up to 1.1 departures.
+The table differs from the smooth curve by up to 0.9 departures.
 ```
 
 The input is a CSV file, or standard input, with a header and a row for each hour. It needs the columns `arrivals` and `departures`, which hold whole numbers from 0 to 9,999. Any other columns are printed as the hour's name.

@@ -59,7 +59,7 @@ test "a capacity that falls by a fraction gets the whole steps on either side of
 
 test "a capacity that's level and then steep gets a table that's nearly level" {
   // It's really 50, 50, 50, 50, 30, 10, but no convex table can bend that way.
-  expect every_tenth_row(:level_then_steep) == [55, 49, 49, 49, 49, 49]
+  expect every_tenth_row(:level_then_steep) == [54, 49, 49, 49, 49, 49]
 }
 
 // The hours that may be above the table gather at its corners, so it can dip a little there.

@@ -1,8 +1,8 @@
 // The family of smooth curves that the fit chooses from.
 //
 // A curve is a weighted sum of fixed terms: a level, a falling line, and bends that fall and then
-// level off. Each term is positive, convex and never rises, so with positive weights the sum is
-// too.
+// level off. Each term is convex, never rises and is never negative, so with positive weights the
+// same goes for the sum.
 import extra/dual { Elementary }
 import ./hours { Count }
 
@@ -47,7 +47,9 @@ fn quantile(counts: [Count], part: Int, whole: Int) -> F64 {
 pub fn Basis.terms(self, arrivals: Count) -> [F64; term_count] {
   at = F64(arrivals)
   var terms = [1.0; term_count]
-  terms[1] = (@last + 1.0 - at) / (@last + 1.0 - @first)
+
+  // The line ends at zero, so that the curve can come down to no departures at the last count.
+  terms[1] = 1.0 - (at - @first) / max(@last - @first, 1.0)
   for index, bend in @bends { terms[2 + index] = bend.height(at) / bend.height(@first) }
   terms
 }

@@ -8,8 +8,10 @@ import ./curve { Basis, Shape, soft_ramp, term_count }
 import ./hours { Count, Hour }
 import ./newton { SecondOrder }
 
-// How many departures the penalty's corner is rounded over, by the end of the fit.
-const final_softness = 0.1
+// How many departures the penalty's corner is rounded over, by the end of the fit. A crowd of n
+// equal hours holds the curve about `final_softness * ln(2 * n)` above them. That has to stay under
+// a half for millions of hours, or it would round up to a departure that never happened.
+const final_softness = 0.03
 
 // The hours that share an arrival count.
 type Column { terms: [F64; term_count], hours_by_departures: Map<Count, Int> }

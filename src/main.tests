@@ -21,7 +21,7 @@ const morning_report = """
      6         5          19        13       6  09:00
 
   1 of 10 hours went above the envelope.
-  The table differs from the smooth curve by up to 1.1 departures.
+  The table differs from the smooth curve by up to 0.9 departures.
 
   """
 
