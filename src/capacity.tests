@@ -135,6 +135,14 @@ test "a busy hour with few arrivals bends the table if it has to be covered, and
   expect (envelope.limit(0), envelope.limit(30), envelope.limit(40)) == (90, 30, 20)
 }
 
+test "one mistyped hour doesn't make departure rushes lift the whole table" {
+  days = Airport.flat.year().filter(hour => hour.arrivals >= 20)
+  (rushes, cover): (Size, Cover) = each((36, 99), (20, 99.9))
+  hours = days + hours_of(List.filled(rushes, (2, 80)) + [(30, 300)])
+  envelope = estimate(hours, cover).envelope
+  expect (envelope.limit(2), envelope.limit(30), envelope.limit(50)) == (80, 40, 40)
+}
+
 // Returns the range that's fitted, for 100 hours with 20 arrivals, 100 with 60, and these others.
 fn range_with(others: [Count]) -> (Count, Count) {
   usual = List.filled(100, 20) + List.filled(100, 60)
