@@ -116,6 +116,20 @@ test "a few impossibly busy hours move no row by more than two departures" {
   expect largest_shift(each(Airport.all).year(), freaks, 99) <= 2
 }
 
+test "mistyped hours are listed, and not taken for the capacity" {
+  (size, freaks): (Size, List<(Count, Count)>) = each(
+    (720, [(0, 400)]),
+    (168, [(10, 400)]),
+    (168, [(50, 60)]),
+    (8760, List.filled(80, (0, 999))),
+  )
+
+  hours = Airport.straight.year()[..size] + hours_of(freaks)
+  envelope = estimate(hours, 99).envelope
+  expect (envelope.limit(0), envelope.limit(25), envelope.limit(50)) == (60, 35, 10)
+  expect envelope.exceedances(hours).size == freaks.size
+}
+
 test "an hour when a busy airport was closed doesn't move its rows" {
   days = each(Airport.all).year().filter(hour => hour.arrivals >= 20)
   expect largest_shift(days, [(0, 0)], each(99, 100)) == 0
