@@ -157,6 +157,47 @@ test "one mistyped hour doesn't make departure rushes lift the whole table" {
   expect (envelope.limit(2), envelope.limit(30), envelope.limit(50)) == (80, 40, 40)
 }
 
+// Returns the table's mean over the arrival counts that occur in `hours`.
+fn mean_row(envelope: Envelope, hours: [Hour]) -> F64 {
+  counts = Set.of(hours.map(hour => hour.arrivals)).keys()
+  F64(counts.sum(arrivals => envelope.limit(arrivals))) / F64(counts.size)
+}
+
+// Each freak picks an hour to share an arrival count with, and has an extra digit of departures.
+type Mistyped = Int where 400 <= it <= 9999
+type Freaks = List<(u16, Mistyped)> where it.size <= 3
+
+// Expects that the freaks, which the cover can leave out, raise the mean of the table's rows for
+// the `usual` hours by 1.5 at most. The table that covers all of the `others` is one answer.
+fn check_freaks_ignored(usual: [Hour], others: [Hour], freaks: Freaks, cover: Cover) {
+  hours = others + hours_of(freaks.map(freak => (usual[freak.0 % usual.size].arrivals, freak.1)))
+  expect freaks.size <= allowed_above(hours.size, cover)
+  expect mean_row(estimate(hours, cover).envelope, usual)
+    <= mean_row(estimate(others, 100).envelope, usual) + 1.5
+}
+
+test "mistyped hours that the cover can leave out don't raise the table" (
+  airport: Airport,
+  freaks: Freaks,
+) {
+  set_time_limit(120s)
+  (size, cover): (Size, Cover) = each((168, 98), (336, 99), (720, 99), (3000, 99.9))
+  hours = copy airport.year()[..size]
+  check_freaks_ignored(hours, hours, freaks, cover)
+}
+
+test "nor do they when it has to reach departure rushes, with stray counts or not" (
+  airport: Airport,
+  rush: (u8, u8),
+  rushes: u8,
+  freaks: Freaks,
+) {
+  set_time_limit(120s)
+  days = airport.year().filter(hour => hour.arrivals >= 20)
+  others = days + hours_of(List.filled(rushes % 50, (rush.0 % 11, rush.1)))
+  check_freaks_ignored(days, others, freaks, each(99, 99.9))
+}
+
 // Returns the range that's fitted, for 100 hours with 20 arrivals, 100 with 60, and these others.
 fn range_with(others: [Count]) -> (Count, Count) {
   usual = List.filled(100, 20) + List.filled(100, 60)
