@@ -57,14 +57,54 @@ pub fn estimate(
   }
 
   allowed = allowed_above(hours.size, cover)
-  (fewest, most) = arrival_range(hours)
-  (low, last) = range_without_strays(hours)
+  (first, last) = range_without_strays(hours)
+  counts = arrival_counts(hours, first, last)
 
-  // If the table has to cover a busy hour with few arrivals, it's better bent than lifted whole.
-  first = if count_busier_before(hours, low) > allowed { fewest } else { low }
-  curve = fit.fit_curve(hours, allowed, first, last, max_steps)
-  envelope = Envelope.under(first, curve.map(whole)).extended(fewest, most)
-  Capacity { envelope: envelope.lowest_covering(hours, allowed), curve_start: first, curve }
+  // Odd hours can bend a curve or hold its whole table up, so the lowest of a few tables is kept.
+  candidates = fit_candidates(hours, allowed, counts, max_steps)
+  best = candidates.min_by(candidate => {
+    envelope = candidate.envelope_for(hours, allowed)
+    counts.sum(count => envelope.limit(count))
+  }) else panic("there is a candidate")
+
+  Capacity {
+    envelope: best.envelope_for(hours, allowed),
+    curve_start: best.start,
+    curve: best.curve,
+  }
+}
+
+// A smooth curve's height at each arrival count from `start`.
+type Candidate { start: Count, curve: List<F64> }
+
+// Returns the curves that are worth trying, with the plainest first. `counts` are the arrival
+// counts that aren't stray.
+fn fit_candidates(
+  hours: [Hour],
+  allowed: Size,
+  counts: [Count],
+  max_steps: Size,
+) -> List<Candidate> {
+  (first, last) = (counts[0], counts[counts.size - 1])
+  plain = fit.fit_curve(hours, allowed, first, last, max_steps)
+  var candidates: List<Candidate> = [Candidate { start: first, curve: plain }]
+
+  // If the table has to cover busy hours with stray counts, it's better bent than lifted whole.
+  if hours.any(hour => hour.arrivals < first and F64(hour.departures) > plain[0]) {
+    start = arrival_range(hours).0
+    candidates.push(Candidate {
+      start,
+      curve: fit.fit_curve(hours, allowed, start, last, max_steps),
+    })
+  }
+
+  candidates
+}
+
+// Makes the curve whole, gives every hour a row, and sets the level.
+fn Candidate.envelope_for(self, hours: [Hour], allowed: Size) -> Envelope {
+  (fewest, most) = arrival_range(hours)
+  Envelope.under(@start, @curve.map(whole)).extended(fewest, most).lowest_covering(hours, allowed)
 }
 
 spec fn is_enough(covered: Int, total: Int, cover: Cover) -> Bool {
@@ -95,14 +135,9 @@ fn range_without_strays(hours: [Hour]) -> (Count, Count) {
   (counts[first], counts[last])
 }
 
-// Counts the hours with fewer arrivals than `first`, and more departures than any of the others.
-fn count_busier_before(hours: [Hour], first: Count) -> Int {
-  var busiest = 0
-  for hour in hours {
-    if hour.arrivals >= first { busiest = max(busiest, hour.departures) }
-  }
-
-  hours.count(hour => hour.departures > busiest)
+// Returns the arrival counts from `first` to `last` that occur, once each and in rising order.
+fn arrival_counts(hours: [Hour], first: Count, last: Count) -> List<Count> {
+  Set.of(hours.map(hour => hour.arrivals)).keys().filter(count => first <= count <= last).sorted()
 }
 
 fn whole(height: F64) -> Size {
