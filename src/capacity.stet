@@ -1,6 +1,7 @@
 // Goes from the hours to their table: fits the curve, makes it whole, and sets its level.
 import ./envelope { Envelope }
 import ./fit
+import ./freaks
 import ./hours { Count, Hour }
 import ./newton
 
@@ -86,16 +87,28 @@ fn fit_candidates(
   max_steps: Size,
 ) -> List<Candidate> {
   (first, last) = (counts[0], counts[counts.size - 1])
-  plain = fit.fit_curve(hours, allowed, first, last, max_steps)
-  var candidates: List<Candidate> = [Candidate { start: first, curve: plain }]
+
+  // A few hours can't bend a curve that leaves a quarter of them above it.
+  rough = fit.fit_curve(hours, hours.size / 4, first, last, max_steps)
+  calmed = freaks.set_aside(hours, allowed, first, rough)
 
   // If the table has to cover busy hours with stray counts, it's better bent than lifted whole.
-  if hours.any(hour => hour.arrivals < first and F64(hour.departures) > plain[0]) {
-    start = arrival_range(hours).0
+  var starts: List<Count> = [first]
+  if hours.any(hour => hour.arrivals < first and F64(hour.departures) > rough[0]) {
+    starts.push(arrival_range(hours).0)
+  }
+
+  var candidates = List<Candidate>()
+  for start in starts {
     candidates.push(Candidate {
       start,
       curve: fit.fit_curve(hours, allowed, start, last, max_steps),
     })
+
+    if calmed is some(sample) {
+      curve = fit.fit_curve(sample.hours, sample.allowed, start, last, max_steps)
+      candidates.push(Candidate { start, curve })
+    }
   }
 
   candidates

@@ -2,7 +2,8 @@
 //
 // It minimizes the curve's mean height, plus a penalty for each departure above it. Hours well
 // below the curve cost nothing, so quiet nights don't drag it down. The penalty grows only in
-// proportion, so a freak hour pulls no harder than any other that's above the curve.
+// proportion, so a freak hour pulls no harder than any other that's above the curve. That can still
+// be enough to bend one end of it, which freaks.stet deals with.
 import extra/dual { Dual }
 import ./curve { Basis, Shape, soft_ramp, term_count }
 import ./hours { Count, Hour }
