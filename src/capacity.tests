@@ -110,6 +110,11 @@ test "quiet hours with stray arrival counts don't move any airport's rows" {
   expect largest_shift(each(Airport.all).year(), freaks, 99) == 0
 }
 
+test "nor do they tilt the table if the file is short, or they're too common to be stray" {
+  expect largest_shift(Airport.flat.year()[..48], [(500, 10)], 99) == 0
+  expect largest_shift(Airport.flat.year(), List.filled(100, (999, 0)), 99) == 0
+}
+
 // These use up some of the 87 hours that may be above the table, so it has to move a little.
 test "a few impossibly busy hours move no row by more than two departures" {
   freaks: List<(Count, Count)> = [(0, 9999), (25, 400), (50, 90), (100, 200), (9999, 20)]
