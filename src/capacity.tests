@@ -203,6 +203,25 @@ test "nor do they when it has to reach departure rushes, with stray counts or no
   check_freaks_ignored(days, others, freaks, each(99, 99.9))
 }
 
+type FarOff = Int where 60 <= it <= 999
+
+// The table without them, carried on level, is one answer, so a much higher one is wrong.
+test "quiet hours with far-off arrival counts don't raise the table, up to a tenth of all" (
+  airport: Airport,
+  far_off: [(FarOff, u8); 2],
+) {
+  set_time_limit(120s)
+  usual = copy airport.year()[..each(48, 96, 720)]
+  var hours = copy usual
+  for (arrivals, size) in far_off {
+    hours.append(hours_of(List.filled(size % (usual.size / 20 + 1), (arrivals, 0))))
+  }
+
+  cover: Cover = each(90, 99)
+  without = estimate(usual, cover).envelope.extended(arrival_range(hours).0, arrival_range(hours).1)
+  expect mean_row(estimate(hours, cover).envelope, hours) <= mean_row(without, hours) + 1.5
+}
+
 // Returns the range that's fitted, for 100 hours with 20 arrivals, 100 with 60, and these others.
 fn range_with(others: [Count]) -> (Count, Count) {
   usual = List.filled(100, 20) + List.filled(100, 60)
