@@ -100,19 +100,38 @@ fn fit_candidates(
 
   var candidates = List<Candidate>()
   for start in starts {
-    candidates.push(Candidate {
-      start,
-      curve: fit.fit_curve(hours, allowed, start, last, max_steps),
-    })
-
-    if calmed is some(sample) {
-      curve = fit.fit_curve(sample.hours, sample.allowed, start, last, max_steps)
-      candidates.push(Candidate { start, curve })
+    for end in ends(hours, counts) {
+      plain = fit.fit_curve(hours, allowed, start, end, max_steps)
+      candidates.push(Candidate { start, curve: plain })
+      if calmed is some(sample) {
+        curve = fit.fit_curve(sample.hours, sample.allowed, start, end, max_steps)
+        candidates.push(Candidate { start, curve })
+      }
     }
   }
 
   candidates
 }
+
+// Returns where a curve might end: at the last count, or before a wide gap. A gentle slope across a
+// gap becomes whole steps at the start of the table, which tilt the rows that have hours.
+fn ends(hours: [Hour], counts: [Count]) -> List<Count> {
+  var found: List<Count> = [counts[counts.size - 1]]
+  for at in reverse 1..counts.size {
+    before = counts[at - 1]
+    if counts[at] - before <= widest_gap(before - counts[0]) { continue }
+
+    // Past more than a tenth of the hours, it could be the gap between the nights and the days.
+    if hours.count(hour => hour.arrivals > before) > hours.size / 10 { break }
+    found.push(before)
+  }
+
+  found
+}
+
+// The most that neighboring arrival counts can differ without being cut off from each other, beside
+// counts that span this range.
+fn widest_gap(range: Int) -> Int { range / 8 + 1 }
 
 // Makes the curve whole, gives every hour a row, and sets the level.
 fn Candidate.envelope_for(self, hours: [Hour], allowed: Size) -> Envelope {
@@ -142,9 +161,9 @@ fn range_without_strays(hours: [Hour]) -> (Count, Count) {
   counts.sort_by_int(count => count)
 
   var first = counts.size / 100, last = counts.size - 1 - first
-  widest_gap = (counts[last] - counts[first]) / 8 + 1
-  while first > 0 and counts[first] - counts[first - 1] <= widest_gap { first -= 1 }
-  while last + 1 < counts.size and counts[last + 1] - counts[last] <= widest_gap { last += 1 }
+  widest = widest_gap(counts[last] - counts[first])
+  while first > 0 and counts[first] - counts[first - 1] <= widest { first -= 1 }
+  while last + 1 < counts.size and counts[last + 1] - counts[last] <= widest { last += 1 }
   (counts[first], counts[last])
 }
 
