@@ -5,6 +5,12 @@ test "columns are found by name, and the others name the hour" {
   ]
 }
 
+test "the other columns may share a heading, or have none" {
+  header = each("time,Time", "note,note", " , ", ",")
+  expect parse("{header},arrivals,departures\n1 May,08:00,1,2\n")
+    == [Hour { line: 2, name: "1 May 08:00", arrivals: 1, departures: 2 }]
+}
+
 test "a spreadsheet's byte-order mark and quotes are read" {
   expect parse("\u{feff}arrivals,departures,hour\n\"1\",2,\"May 1, 8am\"\n")
     == [Hour { line: 2, name: "May 1, 8am", arrivals: 1, departures: 2 }]
