@@ -11,6 +11,26 @@ test "the other columns may share a heading, or have none" {
     == [Hour { line: 2, name: "1 May 08:00", arrivals: 1, departures: 2 }]
 }
 
+type Heading = Int where 0 <= it <= 4
+
+test "whatever columns stand around the counts, they only name the hour" (
+  others: List<Heading>,
+  places: (u8, u8),
+) {
+  headings: List<Text> = ["", " ", "note", " Note", "arrivals planned"]
+  var header = others.map(pick => headings[pick])
+  var row = List.filled_by(others.size, at => "cell{at}")
+  name = row.join(" ")
+  for (place, heading, cell) in [(places.0, "arrivals", "1"), (places.1, "departures", "2")] {
+    at = place % (row.size + 1)
+    header.insert(at, heading)
+    row.insert(at, cell)
+  }
+
+  expect parse("{header.join(",")}\n{row.join(",")}\n")
+    == [Hour { line: 2, name, arrivals: 1, departures: 2 }]
+}
+
 test "a spreadsheet's byte-order mark and quotes are read" {
   expect parse("\u{feff}arrivals,departures,hour\n\"1\",2,\"May 1, 8am\"\n")
     == [Hour { line: 2, name: "May 1, 8am", arrivals: 1, departures: 2 }]
