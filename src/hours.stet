@@ -62,15 +62,23 @@ fn empty_blank_lines(text: Str) -> Text {
   kept
 }
 
+// How many columns there are, and which of them hold the counts.
+data Header { size: Int, arrivals_at: Int, departures_at: Int }
+
+// This doesn't use `csv.named_reader`, which refuses a repeated heading in any column.
 fn read_rows(text: Str) -> List<Hour> {
-  var reader = csv.named_reader(text, ',')
-  reader.rename_columns(name => name.trim().lower_ascii())
-  arrivals_at = find_column(reader.names, "arrivals")
-  departures_at = find_column(reader.names, "departures")
-  read_to_end(edit reader, arrivals_at, departures_at)
+  var reader = csv.reader(text, ',')
+  _ = reader.next()  // Empty input leaves the row empty, so its columns are missing.
+  header = Header {
+    size: reader.row.size,
+    arrivals_at: find_column(reader, "arrivals"),
+    departures_at: find_column(reader, "departures"),
+  }
+
+  read_to_end(edit reader, header)
 }
 
-fn read_to_end(edit reader: csv.Reader, arrivals_at: Int, departures_at: Int) -> List<Hour> {
+fn read_to_end(edit reader: csv.Reader, header: Header) -> List<Hour> {
   // No row is skipped. Each call that finds one adds an hour, and the last call finds none.
   claim if succeeds {
     last csv.Reader.next returned false and result.size == csv.Reader.next.calls.size - 1
@@ -80,22 +88,32 @@ fn read_to_end(edit reader: csv.Reader, arrivals_at: Int, departures_at: Int) ->
   while reader.next() {
     invariant hours.size == csv.Reader.next.calls.size
 
+    if reader.row.size != header.size {
+      fail csv.ParseError { line: reader.line, kind: :wrong_cell_count }
+    }
+
     hours.push(Hour {
       line: reader.line,
-      name: join_cells(reader.row, except: [arrivals_at, departures_at]),
-      arrivals: read_count(reader, arrivals_at),
-      departures: read_count(reader, departures_at),
+      name: join_cells(reader.row, except: [header.arrivals_at, header.departures_at]),
+      arrivals: read_count(reader, header.arrivals_at, "arrivals"),
+      departures: read_count(reader, header.departures_at, "departures"),
     })
   }
 
   hours
 }
 
-fn find_column(names: [Text], wanted: Str) -> Int {
-  names.find_where(name => name == wanted) else fail Problem.missing_column(wanted)
+// Finds a heading in the reader's current row.
+fn find_column(reader: csv.Reader, wanted: Str) -> Int {
+  headings = reader.row.map(heading => heading.trim().lower_ascii())
+  if headings.count(heading => heading == wanted) > 1 {
+    fail csv.ParseError { line: reader.line, kind: :duplicate_column }
+  }
+
+  headings.find_where(heading => heading == wanted) else fail Problem.missing_column(wanted)
 }
 
-fn read_count(reader: csv.Reader, column: Int) -> Count {
+fn read_count(reader: csv.Reader, column: Int, heading: Str) -> Count {
   // A count is the number in its cell, and is never guessed or clamped.
   claim if succeeds {
     reader.row[column].trim().parse_digits(10) is some(number) and result == number
@@ -110,7 +128,7 @@ fn read_count(reader: csv.Reader, column: Int) -> Count {
     return count
   }
 
-  fail Problem.bad_count(reader.line, reader.names[column])
+  fail Problem.bad_count(reader.line, heading)
 }
 
 fn join_cells(row: [Text], except: [Int]) -> Text {
