@@ -57,6 +57,12 @@ test "spaces around a quoted count or name are ignored" {
     == [Hour { line: 2, name: "May 1, 8am", arrivals: 1, departures: 2 }]
 }
 
+test "no-break and other Unicode spaces are ignored around a heading, a count or a name" {
+  space = each("\u{a0}", "\u{202f}", "\u{3000}")
+  expect parse("arrivals{space},departures,hour\n{space}1,\"2{space}\",{space}8am{space}\n")
+    == [Hour { line: 2, name: "8am", arrivals: 1, departures: 2 }]
+}
+
 test "a row of blank cells isn't a blank line" {
   expect parse("arrivals,departures\n1,2\n , \n") fails :bad_count(3, "arrivals")
   expect parse("arrivals,departures\n1,2\n\" \"\n") fails :not_csv(csv.ParseError {
