@@ -1,5 +1,6 @@
 // Reads hourly movement counts from CSV.
 import csv
+import unicode
 
 // The table has a row for each arrival count, so there has to be a limit. No airport comes near it.
 pub const max_count = 9_999
@@ -105,7 +106,7 @@ fn read_to_end(edit reader: csv.Reader, header: Header) -> List<Hour> {
 
 // Finds a heading in the reader's current row.
 fn find_column(reader: csv.Reader, wanted: Str) -> Int {
-  headings = reader.row.map(heading => heading.trim().lower_ascii())
+  headings = reader.row.map(heading => unicode.trim(heading).lower_ascii())
   if headings.count(heading => heading == wanted) > 1 {
     fail csv.ParseError { line: reader.line, kind: :duplicate_column }
   }
@@ -116,14 +117,14 @@ fn find_column(reader: csv.Reader, wanted: Str) -> Int {
 fn read_count(reader: csv.Reader, column: Int, heading: Str) -> Count {
   // A count is the number in its cell, and is never guessed or clamped.
   claim if succeeds {
-    reader.row[column].trim().parse_digits(10) is some(number) and result == number
+    unicode.trim(reader.row[column]).parse_digits(10) is some(number) and result == number
   }
 
-  claim if reader.row[column].trim().parse_digits(10) is some(number) and number <= 9999 {
+  claim if unicode.trim(reader.row[column]).parse_digits(10) is some(number) and number <= 9999 {
     succeeds
   }
 
-  if reader.row[column].trim().parse_digits(10) is some(number)
+  if unicode.trim(reader.row[column]).parse_digits(10) is some(number)
       and Count.of(number) is some(count) {
     return count
   }
@@ -134,7 +135,7 @@ fn read_count(reader: csv.Reader, column: Int, heading: Str) -> Count {
 fn join_cells(row: [Text], except: [Int]) -> Text {
   var cells = List<Str>()
   for column, cell in row {
-    if not except.has(column) and not cell.is_blank() { cells.push(cell.trim()) }
+    if not except.has(column) and not cell.is_blank() { cells.push(unicode.trim(cell)) }
   }
 
   cells.join(" ")
