@@ -34,6 +34,9 @@ pub fn parse(input: [u8]) -> List<Hour> {
   // A row that can't be read stops the run.
   claim if succeeds { csv.Reader.next never failed and read_count never failed }
 
+  // The hours that were read aren't filtered, reordered or changed afterward.
+  claim if succeeds { last read_to_end(_, _) returned found and result == found }
+
   text = input.utf8() else fail Problem.not_utf8
   hours = read_rows(without_padding(text)) catch csv.ParseError(error) {
     fail Problem.not_csv(error)
@@ -85,9 +88,21 @@ fn read_to_end(edit reader: csv.Reader, header: Header) -> List<Hour> {
     last csv.Reader.next returned false and result.size == csv.Reader.next.calls.size - 1
   }
 
+  // Each hour has the two counts that were read for it, and the hours are in the order of the rows.
+  claim if succeeds {
+    every at, hour in result {
+      read_count.calls[2 * at].result == hour.arrivals
+        and read_count.calls[2 * at + 1].result == hour.departures
+    }
+  }
+
   var hours = List<Hour>()
   while reader.next() {
-    invariant hours.size == csv.Reader.next.calls.size
+    invariant hours.size == csv.Reader.next.calls.size and read_count.calls.size == 2 * hours.size
+    invariant every at, hour in hours {
+      read_count.calls[2 * at].result == hour.arrivals
+        and read_count.calls[2 * at + 1].result == hour.departures
+    }
 
     if reader.row.size != header.size {
       fail csv.ParseError { line: reader.line, kind: :wrong_cell_count }

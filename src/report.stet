@@ -6,6 +6,17 @@ import ./hours { Hour }
 
 // `hours` are the ones that `capacity` was estimated from.
 pub fn render(hours: [Hour], capacity: Capacity) -> Text {
+  // What's laid out is that table, and all of the hours that were found above it.
+  claim envelope_table called and exceedance_table called
+  claim before envelope_table(shown) { shown == capacity.envelope }
+  claim before exceedance_table(listed, exceeding) {
+    last Envelope.exceedances(table, checked) returned found
+      and table == capacity.envelope
+      and checked == hours
+      and listed == hours
+      and exceeding == found
+  }
+
   above = capacity.envelope.exceedances(hours)
   sections = [
     "Capacity envelope\n{envelope_table(capacity.envelope)}",
