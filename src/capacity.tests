@@ -184,9 +184,11 @@ fn check_freaks_ignored(usual: [Hour], others: [Hour], freaks: Freaks, cover: Co
 test "mistyped hours that the cover can leave out don't raise the table" (
   airport: Airport,
   freaks: Freaks,
+  pick: u8,
 ) {
   set_time_limit(120s)
-  (size, cover): (Size, Cover) = each((168, 98), (336, 99), (720, 99), (3000, 99.9))
+  files: List<(Size, Cover)> = [(168, 98), (336, 99), (720, 99), (3000, 99.9)]
+  (size, cover) = files[pick % files.size]
   hours = copy airport.year()[..size]
   check_freaks_ignored(hours, hours, freaks, cover)
 }
@@ -196,11 +198,12 @@ test "nor do they when it has to reach departure rushes, with stray counts or no
   rush: (u8, u8),
   rushes: u8,
   freaks: Freaks,
+  is_strict: Bool,
 ) {
   set_time_limit(120s)
   days = airport.year().filter(hour => hour.arrivals >= 20)
   others = days + hours_of(List.filled(rushes % 50, (rush.0 % 11, rush.1)))
-  check_freaks_ignored(days, others, freaks, each(99, 99.9))
+  check_freaks_ignored(days, others, freaks, if is_strict { 99.9 } else { 99 })
 }
 
 type FarOff = Int where 60 <= it <= 999
@@ -209,15 +212,18 @@ type FarOff = Int where 60 <= it <= 999
 test "quiet hours with far-off arrival counts don't raise the table, up to a tenth of all" (
   airport: Airport,
   far_off: [(FarOff, u8); 2],
+  pick: u8,
+  is_strict: Bool,
 ) {
   set_time_limit(120s)
-  usual = copy airport.year()[..each(48, 96, 720)]
+  sizes = [48, 96, 720]
+  usual = copy airport.year()[..sizes[pick % sizes.size]]
   var hours = copy usual
   for (arrivals, size) in far_off {
     hours.append(hours_of(List.filled(size % (usual.size / 20 + 1), (arrivals, 0))))
   }
 
-  cover: Cover = each(90, 99)
+  cover: Cover = if is_strict { 99 } else { 90 }
   without = estimate(usual, cover).envelope.extended(arrival_range(hours).0, arrival_range(hours).1)
   expect mean_row(estimate(hours, cover).envelope, hours) <= mean_row(without, hours) + 1.5
 }
