@@ -29,16 +29,18 @@ The input is a CSV file, or standard input, with a header and a row for each hou
 
 `--cover` is the percentage of hours that have to be on or below the envelope. It's 99 by default, so up to 87 hours of a year may be above it, and none of a file with fewer than 100 hours.
 
-It exits with 0 when it has printed a report, 1 for bad input, 2 for a bad option or a file that can't be read, 3 if the output couldn't be written, and 4 if the fit didn't converge.
+It exits with 0 when it has printed a report, 1 for bad input, 2 for a bad option or a file that can't be read, 3 if the output couldn't be written, and 4 if the fit didn't converge. A closed pipe ends it with 141.
 
 ## How it fits
 1. Newton iteration finds a smooth, convex and decreasing curve that's as low as it can be, given a penalty for each departure above it. Quiet hours don't drag it down, and it isn't stretched to reach a stray arrival count, one that's rare and far from the others.
 2. The curve becomes a table of whole movements: the highest one under the rounded curve that never increases and has no negative second difference. It's extended to any stray counts.
 3. The table moves up or down to the lowest level that covers enough hours.
 
+A few odd hours can bend that curve or tilt its table. So if there are any, these steps are tried again without the freak hours, with the curve ending before a wide gap in the arrival counts, and with it reaching busy stray hours. The lowest table is kept. NOTES.md has the exact rules.
+
 **Read the report's last line.** Such a table can only fall in whole steps that never grow, so it can't follow a slope such as half a departure per arrival, and may then overstate capacity by ten departures or so at its ends. Nor can a convex curve follow an airport whose capacity is level at first and then drops, which that line does not measure. NOTES.md has both as open questions.
 
-`--cover 100` has to cover every hour, so one mistyped count of departures can raise the whole table.
+**Check the input for mistyped departures.** If there are more of them than the cover may leave out, some have to be covered, and they can raise the whole table. One is enough with `--cover 100`, or by default in a file of under 100 hours. An hour that's only somewhat too busy can still bend the table up to itself, and so can a few percent of the hours at one low arrival count. The last line shows none of this.
 
 ## What's proved
 These hold for any hours and any cover, on every run that ends with a table. They're about the table and the list as numbers, before they're laid out as text.
@@ -46,18 +48,22 @@ These hold for any hours and any cover, on every run that ends with a table. The
 - It runs from the fewest arrivals in the input to the most, so every hour has a row.
 - An hour is listed exactly when its departures exceed its row, once, in the order of the input, and with the right excess.
 - The table covers the share of hours that was asked for, and wouldn't if it were one departure lower. So some hour reaches it, and with `--cover 100` none is above it.
-- Given a curve's rounded heights, step 2 makes a table that's nowhere above them, and no other such table has a higher row. Extending it changes none of those rows. Step 3 moves every row by the same amount, stopping at zero, so the printed table may well be above the curve. That the steps are put together this way, on the fitted curve, is only tested.
+- Given a curve's rounded heights, step 2 makes a table that's nowhere above them, and no other such table has a higher row. Extending it changes none of those rows. Step 3 moves every row by the same amount, stopping at zero, so the printed table may well be above the curve. That the steps are put together this way, on the fitted curves, and that the lowest table is kept, is only tested.
+
+None of this stops a single row from being too high. How closely the table hugs the hours is only tested.
 
 Of reading and printing, this much is proved.
-- Every row that the CSV library finds becomes an hour, or else the run stops. A count that's accepted is the number in its cell, and no number up to 9,999 is refused. Finding the rows and the right cells is only tested.
-- The command fits the hours that it read, with the cover that was asked for, and makes the report from that table and those hours. Apart from `--help`, it prints nothing else on standard output, and exits with 0 only once it has printed the whole report.
+- Every row that the CSV library finds after the header becomes an hour, in order, or else the run stops. Its counts are the numbers in the cells that were read for it, and no number up to 9,999 is refused. Finding the rows and the right cells is only tested.
+- The command fits the hours that it read, with the cover that was asked for, and makes the report from that table and the whole list of hours above it. Apart from `--help`, it prints nothing else on standard output, and exits with 0 only once it has printed the whole report.
 
 ## What's only tested
-- Splitting the CSV into rows and cells, blank lines and spaces, line numbers and names. Generated files mix the layouts, and have a bad row at any place.
+- Splitting the CSV into rows and cells, the header, blank lines and spaces, line numbers and names. Generated files mix the layouts and the other columns, and have a bad row at any place.
 - The report's text, including its last two lines. The tests read the printed report back, and check the table's rules, the list and the summary on generated hours. They check the table and the list for up to a century of hours.
 - That the smooth curve is convex and decreasing, and is close to the true capacity of simulated airports whose capacity is convex.
 - How closely the table's shape hugs the busiest hours, on a simulated year at each of nine airports. Their capacities are level, straight, curved, falling by fractions, or level and then steep. No row is more than three departures below the true capacity, and on average a row is at most one above the best table with a single corner that a plain search finds.
-- Which counts are stray, and that freak hours leave the other rows alone. In those years, at the default cover, one or ten quiet hours with stray counts move no row, and five impossibly busy ones move none by more than two. A file of under 100 hours has no such protection.
+- That a level or straight limit, which the hours keep reaching at every arrival count, comes out as exactly that table.
+- Which counts are stray and which hours are freaks, and that they leave the other rows alone. In those years, at the default cover, one or ten quiet hours with stray counts move no row, and five impossibly busy ones move none by more than two.
+- That the same goes for shorter files, on generated cases. With up to three hours of 400 departures or more, which the cover can leave out, the mean row is at most 1.5 above the table that covers all of the others. Quiet hours at two far-off arrival counts, up to a tenth of the file, raise it by 1.5 at most.
 - That the order of the rows doesn't change the table, and the messages and exit codes for errors.
 
 ## What's checked on each run

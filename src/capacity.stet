@@ -1,4 +1,5 @@
-// Goes from the hours to their table: fits the curve, makes it whole, and sets its level.
+// Goes from the hours to their table: fits a few curves, makes each whole, sets its level, and
+// keeps the lowest.
 import ./envelope { Envelope }
 import ./fit
 import ./freaks
@@ -9,7 +10,7 @@ import ./newton
 pub type Cover = Decimal(2) where 0 < it <= 100, "must be above 0 and at most 100"
 
 // `curve` has the smooth curve's height at each arrival count from `curve_start`. It may not reach
-// the envelope's ends, if those are stray counts.
+// the envelope's ends, if those are far-off counts.
 pub data Capacity { envelope: Envelope, curve_start: Count, curve: List<F64> }
 
 // Fails if any round of the fit needs more than `max_steps` Newton steps.
@@ -75,6 +76,12 @@ pub fn estimate(
   }
 }
 
+spec fn is_enough(covered: Int, total: Int, cover: Cover) -> Bool {
+  covered * 10_000 >= total * cover.units
+}
+
+fn allowed_above(total: Size, cover: Cover) -> Size { total * (10_000 - cover.units) / 10_000 }
+
 // A smooth curve's height at each arrival count from `start`.
 type Candidate { start: Count, curve: List<F64> }
 
@@ -138,12 +145,6 @@ fn Candidate.envelope_for(self, hours: [Hour], allowed: Size) -> Envelope {
   (fewest, most) = arrival_range(hours)
   Envelope.under(@start, @curve.map(whole)).extended(fewest, most).lowest_covering(hours, allowed)
 }
-
-spec fn is_enough(covered: Int, total: Int, cover: Cover) -> Bool {
-  covered * 10_000 >= total * cover.units
-}
-
-fn allowed_above(total: Size, cover: Cover) -> Size { total * (10_000 - cover.units) / 10_000 }
 
 fn arrival_range(hours: [Hour]) -> (Count, Count) {
   fewest = hours.min_by(hour => hour.arrivals) else panic("there is an hour")
