@@ -208,7 +208,15 @@ test "nor do they when it has to reach departure rushes, with stray counts or no
 
 type FarOff = Int where 60 <= it <= 999
 
-// The table without them, carried on level, is one answer, so a much higher one is wrong.
+// Expects that the `quiet` hours raise the table's mean row by 1.5 at most. The table without them,
+// carried on level, is one answer.
+fn check_quiet_ignored(usual: [Hour], quiet: [(Count, Count)], cover: Cover) {
+  hours = usual + hours_of(quiet)
+  (fewest, most) = arrival_range(hours)
+  without = estimate(usual, cover).envelope.extended(fewest, most)
+  expect mean_row(estimate(hours, cover).envelope, hours) <= mean_row(without, hours) + 1.5
+}
+
 test "quiet hours with far-off arrival counts don't raise the table, up to a tenth of all" (
   airport: Airport,
   far_off: [(FarOff, u8); 2],
@@ -217,15 +225,18 @@ test "quiet hours with far-off arrival counts don't raise the table, up to a ten
 ) {
   set_time_limit(120s)
   sizes = [48, 96, 720]
-  usual = copy airport.year()[..sizes[pick % sizes.size]]
-  var hours = copy usual
-  for (arrivals, size) in far_off {
-    hours.append(hours_of(List.filled(size % (usual.size / 20 + 1), (arrivals, 0))))
-  }
+  size = sizes[pick % sizes.size]
+  var quiet = List<(Count, Count)>()
+  for (arrivals, repeats) in far_off { quiet.grow_by(repeats % (size / 20 + 1), (arrivals, 0)) }
+  check_quiet_ignored(airport.year()[..size], quiet, if is_strict { 99 } else { 90 })
+}
 
-  cover: Cover = if is_strict { 99 } else { 90 }
-  without = estimate(usual, cover).envelope.extended(arrival_range(hours).0, arrival_range(hours).1)
-  expect mean_row(estimate(hours, cover).envelope, hours) <= mean_row(without, hours) + 1.5
+test "odd hours that the generated tests have found" {
+  week = copy Airport.level_then_steep.year()[..168]
+  check_freaks_ignored(week, week, [(0, 400)], 98)
+  check_quiet_ignored(week[..48], [(68, 0)], 90)
+  days = Airport.curved.year().filter(hour => hour.arrivals >= 20)
+  check_freaks_ignored(days, days, [(0, 400)], 99.9)
 }
 
 // Returns the range that's fitted, for 100 hours with 20 arrivals, 100 with 60, and these others.
