@@ -1,13 +1,8 @@
 # Notes
 
 ## Open questions
-- **Should the table really bend this way?** SPEC.md says that its second differences are never negative, so it falls fastest at few arrivals and then levels off. Published runway envelopes usually bend the other way: level at first and then steep, so that the *region under them* is convex. We follow SPEC.md. For such an airport the curve comes out nearly straight, and overstates capacity at both ends. One that takes 50 departures with up to 30 arrivals, and only 10 with 50 arrivals, gets a table that still promises 49 with 50 arrivals.
-- **Is a coarse table acceptable?** Whole movements and those second differences together mean that each step down is a whole number, and no larger than the step before. So the table can't lose "one departure for every two arrivals": it loses one for each arrival, and then none. A true capacity that falls evenly from 50 to 25 over 50 arrivals gets a table that falls from 60 to 35 and stays there. We keep both rules, and the report says how far the table is from the smooth curve.
-- **How closely should it hug the busiest hours?** SPEC.md doesn't say. We cover 99% of the hours, and `--cover` changes that.
 - **Should an impossible hour always be listed?** If there are more mistyped hours than the cover may leave out, the table covers some of them, and the report doesn't point to them. One hour with 400 departures in four days at an airport that takes 40 gets a table that starts at 400. We keep to the cover. The alternative is to list such hours whatever the cover, or to warn of them.
-- **Should a sparse row be allowed above every hour?** The table follows the smooth curve in whole steps, so where there are few hours, a row can be higher than anything that was flown, although a lower table would cover the same hours. Rows for stray counts with few arrivals can be far higher. We follow the curve. The alternative is to lower each row as far as the rules allow, which would no longer be the smooth curve's table.
 - **May an hour's name span lines?** CSV allows it between quotes, so we do too. But then two rows that each have a lone `"` as a ditto mark are read as one hour, and the other is lost without a word. The alternative is to refuse line breaks in names.
-- **Can two rows be the same hour?** We take every row as an hour of its own, even if its name repeats, as it does when the clocks go back. The report gives each one's line number.
 
 ## Rules that must always hold
 1. The table is in whole movements, and never promises more departures for more arrivals.
@@ -19,6 +14,11 @@
 7. A row that can't be read stops the run. No hour is skipped or guessed.
 
 ## Other rules
+- The table bends as SPEC.md says: it falls fastest at few arrivals, and then levels off. That holds even for an airport whose capacity is level at first and then steep.
+- Each step down is a whole number, and no larger than the step before, even where the true capacity falls by fractions.
+- The cover is 99 by default.
+- Every row is an hour of its own, even if its name repeats, as it does when the clocks go back.
+- Rows with few hours or none follow the curve or its extension, and aren't marked.
 - The table runs from the fewest arrivals in the input to the most, with every count between. It doesn't guess beyond them.
 - A stray arrival count doesn't stretch the smooth curve. A count is stray if it's among the 1% of hours with the most arrivals, or the fewest, and is cut off from the others by a gap of more than one plus an eighth of the range that's left without those two 1%. So a file of under 100 hours has none. Its hour is still covered or reported like any other. Beyond the curve, the table stays level toward more arrivals and carries on its first step toward fewer, and the report's last line leaves those rows out.
 - The other curves below are tried too, alone and together. The one that's printed is the one whose table has the lowest sum over the arrival counts that occur and aren't stray. In a tie, the plainer one wins.

@@ -38,7 +38,9 @@ It exits with 0 when it has printed a report, 1 for bad input, 2 for a bad optio
 
 A few odd hours can bend that curve or tilt its table. So if there are any, these steps are tried again without the freak hours, with the curve ending before a wide gap in the arrival counts, and with it reaching busy stray hours. The lowest table is kept. NOTES.md has the exact rules.
 
-**Read the report's last line.** Such a table can only fall in whole steps that never grow, so it can't follow a slope such as half a departure per arrival, and may then overstate capacity by ten departures or so at its ends. Nor can a convex curve follow an airport whose capacity is level at first and then drops, which that line does not measure. NOTES.md has both as open questions.
+**Read the report's last line.** Such a table can only fall in whole steps that never grow, so it can't follow a slope such as half a departure per arrival, and may then overstate capacity by ten departures or so at its ends. Nor can a convex curve follow an airport whose capacity is level at first and then drops, which that line does not measure.
+
+**A row with few hours or none may be above anything that was flown.** It follows the curve or its extension, and isn't marked. Rows for stray counts with few arrivals can be far above.
 
 **Check the input for mistyped departures.** If there are more of them than the cover may leave out, some have to be covered, and they can raise the whole table. One is enough with `--cover 100`, or by default in a file of under 100 hours. An hour that's only somewhat too busy can still bend the table up to itself, and so can a few percent of the hours at one low arrival count. The last line shows none of this.
 
