@@ -69,6 +69,52 @@ test "bad input prints no table, and says what's wrong" with scenarios {
   })
 }
 
+test "ditto marks stop the run, at the row where they begin" with scenarios {
+  (input, line) = each(
+    (
+      "date,hour,arrivals,departures\n2026-07-01,06:00,2,20\n"
+        + "\",07:00,3,30\n\",08:00,4,15\n\",09:00,5,13\n\",10:00,6,12\n",
+      3,
+    ),
+    (
+      "hour,arrivals,departures,weather\r\n06:00,2,20,fog\r\n\r\n"
+        + "07:00,3,17,\"\r\n08:00,4,30,clear\r\n09:00,5,13,\"\r\n10:00,6,12,rain\r\n",
+      4,
+    ),
+  )
+
+  with_tool(() => {
+    expect run_command("", input: input) == CommandResult {
+      exit_code: 1,
+      stderr: "runway: line {line}: a quoted cell runs past the end of its line\n",
+    }
+  })
+}
+
+test "a heading may span lines" with scenarios {
+  input =
+    "\"date\n(UTC)\",arrivals,departures\n\"May 1, \"\"early\"\"\",2,20\nb,3,17\nc,3,25\nd,4,14\n"
+  expected = """
+    Capacity envelope
+    arrivals  departures
+           2          20
+           3          17
+           4          14
+
+    Hours above the envelope
+    line  arrivals  departures  envelope  excess  hour
+       5         3          25        17       8  c
+
+    1 of 4 hours went above the envelope.
+    The table differs from the smooth curve by up to 0.0 departures.
+
+    """
+
+  with_tool(() => {
+    expect run_command("--cover 75", input: input) == CommandResult { stdout: expected }
+  })
+}
+
 test "input that isn't UTF-8 is refused" with scenarios {
   with_tool(() => {
     expect run_command("", input: concat([morning, [0xff], ",1,2\n"]))
