@@ -96,6 +96,11 @@ fn read_to_end(edit reader: csv.Reader, header: Header) -> List<Hour> {
     }
   }
 
+  // An hour is one line. No count is read from a row that has a line break in any cell.
+  claim before read_count(source, _, _) {
+    every cell in source.row { not cell.has('\n') and not cell.has('\r') }
+  }
+
   var hours = List<Hour>()
   while reader.next() {
     invariant hours.size == csv.Reader.next.calls.size and read_count.calls.size == 2 * hours.size

@@ -136,3 +136,39 @@ test "every row is read with its line number, and one bad row anywhere stops the
 
   panic("the bad row was accepted")
 }
+
+// What a hand-kept log may have beside its counts. Only some are whole cells by themselves.
+table Note     | cell: Str           | is_whole: Bool {
+  word         | "fog"               | true
+  ditto        | "\""                | false
+  padded_ditto | " \" "              | false
+  empty        | ""                  | true
+  quoted       | " \"a, \"\"b\"\"\"" | true
+  opened       | "\"a"               | false
+  closed       | "b\""               | false
+  two_lines    | "\"a\nb\""          | false
+}
+
+test "every line that isn't blank is one hour, or else the run stops" (
+  first: (Note, Note, Layout),
+  rest: List<(Note, Note, Layout)>,
+) {
+  rows = [first] + rest
+  var text = "before,arrivals,departures,after\n"
+  for index, (before, after, layout) in rows {
+    text.add(Layout { ..layout, is_quoted: false }.write([before.cell, "{index}", "7", after.cell]))
+  }
+
+  hours = parse(text) catch _ {
+    expect rows.any(((before, after, _)) => not before.is_whole or not after.is_whole)
+    return
+  }
+
+  var filled = List<Int>()
+  for index, line in text.lines() {
+    if index > 0 and not line.is_blank() { filled.push(index + 1) }
+  }
+
+  expect hours.map(hour => hour.line) == filled
+  expect hours.map(hour => Int(hour.arrivals)) == List.filled_by(rows.size, index => index)
+}
