@@ -27,6 +27,8 @@ The table differs from the smooth curve by up to 0.9 departures.
 
 The input is a CSV file, or standard input, with a header and a row for each hour. It needs the columns `arrivals` and `departures`, which hold whole numbers from 0 to 9,999. Any other columns are printed as the hour's name.
 
+An hour is one line. If a quoted cell runs past the end of its line, as it does when `"` is used as a ditto mark, the file is refused, with the line on which that row begins. A name that really spans lines is refused too. A heading may span lines.
+
 `--cover` is the percentage of hours that have to be on or below the envelope. It's 99 by default, so up to 87 hours of a year may be above it, and none of a file with fewer than 100 hours.
 
 It exits with 0 when it has printed a report, 1 for bad input, 2 for a bad option or a file that can't be read, 3 if the output couldn't be written, and 4 if the fit didn't converge. A closed pipe ends it with 141.
@@ -55,11 +57,12 @@ These hold for any hours and any cover, on every run that ends with a table. The
 None of this stops a single row from being too high. How closely the table hugs the hours is only tested.
 
 Of reading and printing, this much is proved.
-- Every row that the CSV library finds after the header becomes an hour, in order, or else the run stops. Its counts are the numbers in the cells that were read for it, and no number up to 9,999 is refused. Finding the rows and the right cells is only tested.
+- Every row that the CSV library finds after the header becomes an hour, in order, or else the run stops. Its counts are the numbers in the cells that were read for it, and no number up to 9,999 is refused. None of its cells holds a line break. Finding the rows and the right cells is only tested.
 - The command fits the hours that it read, with the cover that was asked for, and makes the report from that table and the whole list of hours above it. Apart from `--help`, it prints nothing else on standard output, and exits with 0 only once it has printed the whole report.
 
 ## What's only tested
 - Splitting the CSV into rows and cells, the header, blank lines and spaces, line numbers and names. Generated files mix the layouts and the other columns, and have a bad row at any place.
+- That every line after the header that isn't blank is one hour, or else the run stops, on generated logs with ditto marks and other stray quotes.
 - The report's text, including its last two lines. The tests read the printed report back, and check the table's rules, the list and the summary on generated hours. They check the table and the list for up to a century of hours.
 - That the smooth curve is convex and decreasing, and is close to the true capacity of simulated airports whose capacity is convex.
 - How closely the table's shape hugs the busiest hours, on a simulated year at each of nine airports. Their capacities are level, straight, curved, falling by fractions, or level and then steep. No row is more than three departures below the true capacity, and on average a row is at most one above the best table with a single corner that a plain search finds.

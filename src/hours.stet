@@ -14,6 +14,7 @@ pub type Problem =
   | not_utf8
   | not_csv(csv.ParseError)
   | missing_column(Text)
+  | line_break(line: Int)
   | bad_count(line: Int, column: Text)
   | no_hours
 
@@ -22,6 +23,7 @@ pub fn Problem.message(self) -> Text {
     :not_utf8 => "the input isn't UTF-8 text"
     :not_csv(error) => "line {error.line}: {error.kind.message()}"
     :missing_column(column) => "the header has no column called {column}"
+    :line_break(line) => "line {line}: a quoted cell runs past the end of its line"
     :bad_count(line, column) => "line {line}: {column} must be a whole number from 0 to {max_count}"
     :no_hours => "the input has no hours"
   }
@@ -102,7 +104,7 @@ fn read_to_end(edit reader: csv.Reader, header: Header) -> List<Hour> {
   }
 
   var hours = List<Hour>()
-  while reader.next() {
+  while next_row(edit reader) {
     invariant hours.size == csv.Reader.next.calls.size and read_count.calls.size == 2 * hours.size
     invariant every at, hour in hours {
       read_count.calls[2 * at].result == hour.arrivals
@@ -122,6 +124,22 @@ fn read_to_end(edit reader: csv.Reader, header: Header) -> List<Hour> {
   }
 
   hours
+}
+
+// Reads a row that has to be on one line. CSV lets a quoted cell go on, but then two ditto marks
+// would make one name of all the hours between them.
+fn next_row(edit reader: csv.Reader) -> Bool {
+  has_row = reader.next() catch error {
+    // If the error is on a later line than the row began on, an open quote led there.
+    if error.line > reader.line { fail Problem.line_break(reader.line) }
+    fail error
+  }
+
+  if has_row and reader.row.any(cell => cell.has('\n') or cell.has('\r')) {
+    fail Problem.line_break(reader.line)
+  }
+
+  has_row
 }
 
 // Finds a heading in the reader's current row.

@@ -45,11 +45,28 @@ test "a line of spaces is ignored wherever it is, and still has a line number" {
     ]
 }
 
-test "a line of spaces inside a quoted name is part of the name" {
-  expect parse("hour,arrivals,departures\n\"a\"\"\n \nb\",1,2\n \nc,3,4") == [
-    Hour { line: 2, name: "a\"\n \nb", arrivals: 1, departures: 2 },
-    Hour { line: 6, name: "c", arrivals: 3, departures: 4 },
+test "a heading may span lines, even blank ones, and they still have line numbers" {
+  expect parse("\"a\"\"\n \nb\",arrivals,departures\nc,1,2\n \nd,3,4") == [
+    Hour { line: 4, name: "c", arrivals: 1, departures: 2 },
+    Hour { line: 6, name: "d", arrivals: 3, departures: 4 },
   ]
+}
+
+test "a line break in any cell of a row is refused, before anything else that's wrong with it" {
+  end = each("\n", "\r\n", "\n \n")
+  row = each(
+    "\"a\"\"{end}b\",1,2",
+    "\"{end}\",1,2",
+    "a,\"1{end}\",2",
+    "a,1, \"{end}2\" ",
+    "\"a{end}b\",x,2",
+    "\"a{end}b\",1",
+    "\",1,2{end}\"b\",3,4",
+    "\"a{end}b\",1,\"2",
+    "\"a\rb\",1,2",
+  )
+
+  expect parse("hour,arrivals,departures\nc,3,4\n\n{row}\nd,5,6\n") fails :line_break(4)
 }
 
 test "spaces around a quoted count or name are ignored" {
@@ -123,6 +140,7 @@ test "every row is read with its line number, and one bad row anywhere stops the
   (row, problem) = each(
     ("1,h,x\n", Problem.bad_count(line, "arrivals")),
     (",h,1\n", Problem.bad_count(line, "departures")),
+    ("1,\"\n2,\",1\n", Problem.line_break(line)),
     ("1,h\n", Problem.not_csv(csv.ParseError { line, kind: :wrong_cell_count })),
     ("1,h,1,1\n", Problem.not_csv(csv.ParseError { line, kind: :wrong_cell_count })),
     ("1,h\"h,1\n", Problem.not_csv(csv.ParseError { line, kind: :bare_quote })),

@@ -46,7 +46,7 @@ test "by default, ten hours are too few to leave one above" with scenarios {
 
 test "an hour's name can't forge a row or drive the terminal" with scenarios {
   with_tool(() => {
-    input = "hour,arrivals,departures\n\"a\nb\u{1b}\",1,9\nc,1,2\n"
+    input = "hour,arrivals,departures\n\"a\u{b}b\u{1b}\",1,9\nc,1,2\n"
     expect run_command("--cover 50", input: input).stdout.contains("7  a\u{fffd}b\u{fffd}\n")
   })
 }
