@@ -258,3 +258,127 @@ test "by default, one hour in a hundred may be above the table" with scenarios {
     expect run_command("", input: as_csv(counts)).stdout.contains("\n100 of 10,000 hours went")
   })
 }
+
+// Ten hours, of which the one on line 6 has this many departures.
+fn morning_with(departures: Count) -> Text {
+  "hour,arrivals,departures\nh0,2,3\nh1,2,20\nh2,3,17\nh3,4,15\nh4,5,{departures}\n"
+    + "h5,5,13\nh6,6,12\nh7,7,11\nh8,7,6\nh9,4,9\n"
+}
+
+test "a mistyped count that becomes the capacity gets a warning" with scenarios {
+  stdout = """
+    Capacity envelope
+    arrivals  departures
+           2         190
+           3         190
+           4         190
+           5         190
+           6         190
+           7         190
+
+    Hours above the envelope
+    none
+
+    0 of 10 hours went above the envelope.
+    The table differs from the smooth curve by up to 0.0 departures.
+
+    """
+
+  stderr = "runway: warning: line 6: 190 departures is far above the usual peak of 20\n"
+  with_tool(() => {
+    expect run_command("", input: morning_with(190)) == CommandResult { stdout, stderr }
+  })
+}
+
+test "with a usual peak of 20, 51 gets a warning even if it's listed, and 50 doesn't"
+    with scenarios {
+  stdout = """
+    Capacity envelope
+    arrivals  departures
+           2          20
+           3          17
+           4          15
+           5          13
+           6          12
+           7          11
+
+    Hours above the envelope
+    line  arrivals  departures  envelope  excess  hour
+       6         5          51        13      38  h4
+
+    1 of 10 hours went above the envelope.
+    The table differs from the smooth curve by up to 0.9 departures.
+
+    """
+
+  stderr = "runway: warning: line 6: 51 departures is far above the usual peak of 20\n"
+  with_tool(() => {
+    expect run_command("--cover 90", input: morning_with(51)) == CommandResult { stdout, stderr }
+    expect run_command("--cover 90", input: morning_with(50)).stderr == ""
+  })
+}
+
+test "warnings are in the order of the input, with arrivals first" with scenarios {
+  input = "hour,arrivals,departures\nh0,1,9\nh1,2,8\nh2,3,7\nh3,17,40\nh4,2,5\nh5,1,2\n"
+    + "h6,3,4\nh7,2,8\nh8,1,9\nh9,3,7\nh10,2,29\n"
+  stdout = """
+    Capacity envelope
+    arrivals  departures
+           1           9
+           2           8
+           3           7
+           4           6
+           5           5
+           6           4
+           7           3
+           8           2
+           9           1
+          10           0
+          11           0
+          12           0
+          13           0
+          14           0
+          15           0
+          16           0
+          17           0
+
+    Hours above the envelope
+    line  arrivals  departures  envelope  excess  hour
+       5        17          40         0      40  h3
+      12         2          29         8      21  h10
+
+    2 of 11 hours went above the envelope.
+    The table differs from the smooth curve by up to 2.2 departures.
+
+    """
+
+  stderr = """
+    runway: warning: line 5: 17 arrivals is far above the usual peak of 3
+    runway: warning: line 5: 40 departures is far above the usual peak of 9
+    runway: warning: line 12: 29 departures is far above the usual peak of 9
+
+    """
+
+  with_tool(() => {
+    expect run_command("--cover 80", input: input) == CommandResult { stdout, stderr }
+  })
+}
+
+test "a file of one hour gets no warning" with scenarios {
+  stdout = """
+    Capacity envelope
+    arrivals  departures
+          30         400
+
+    Hours above the envelope
+    none
+
+    0 of 1 hour went above the envelope.
+    The table differs from the smooth curve by up to 0.0 departures.
+
+    """
+
+  with_tool(() => {
+    expect run_command("", input: "arrivals,departures\n30,400\n") == CommandResult { stdout }
+  })
+}
