@@ -183,10 +183,39 @@ fn as_csv(counts: [(Count, Count)]) -> Text {
   "arrivals,departures\n" + counts.map(hour => "{hour.0},{hour.1}\n").join("")
 }
 
+// A slow model of the usual peak, which sets the highest hours aside one at a time.
+fn model_peak(counts: [Count]) -> Count? {
+  var left = copy counts
+  while (counts.size - left.size) * 10 < counts.size {
+    _ = left.remove(left.find_max_by(count => count) else panic("there is a count"))
+  }
+
+  left.max()
+}
+
+fn model_warnings(counts: [(Count, Count)]) -> Text {
+  arrivals_peak = model_peak(counts.map(hour => hour.0)) else return ""
+  departures_peak = model_peak(counts.map(hour => hour.1)) else return ""
+  var lines = ""
+  for index, (arrivals, departures) in counts {
+    for (count, kind, peak) in [
+      (arrivals, "arrivals", arrivals_peak),
+      (departures, "departures", departures_peak),
+    ] {
+      if count - peak - peak <= 10 { continue }
+      lines.add("runway: warning: line {index + 2}: ")
+      lines.add("{count} {kind} is far above the usual peak of {peak}\n")
+    }
+  }
+
+  lines
+}
+
 // Runs the command on these hours, and checks every rule on the report that it prints.
 fn check_report(counts: [(Count, Count)], cover: Cover) {
   ran = run_command("--cover {cover}", input: as_csv(counts))
-  expect ran.exit_code == 0 and ran.stderr == ""
+  expect ran.exit_code == 0
+  expect ran.stderr == model_warnings(counts)
   sections = ran.stdout.split_text("\n\n").list()
   expect sections.size == 3
 
@@ -380,5 +409,29 @@ test "a file of one hour gets no warning" with scenarios {
 
   with_tool(() => {
     expect run_command("", input: "arrivals,departures\n30,400\n") == CommandResult { stdout }
+  })
+}
+
+// Reaches to either side of twice a `Few` plus 10.
+type Slip = Int where 0 <= it <= 80
+
+test "a count gets a warning exactly when it's doubtful, and the report is as it would be without" (
+  usual: [(Few, Few); 31],
+  size: Few,
+  slips: List<(u8, Slip?, Slip?)>,
+  cover: Cover,
+) with scenarios {
+  var counts = usual[..size + 1].map(hour => (Count(hour.0), Count(hour.1)))
+  for (place, arrivals, departures) in slips {
+    edit hour = counts[place % counts.size]
+    hour = (arrivals else hour.0, departures else hour.1)
+  }
+
+  input = as_csv(counts)
+  counted = hours.parse(input)
+  stdout = report.render(counted, capacity.estimate(counted, cover))
+  with_tool(() => {
+    expect run_command("--cover {cover}", input: input)
+      == CommandResult { stdout, stderr: model_warnings(counts) }
   })
 }
