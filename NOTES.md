@@ -1,7 +1,7 @@
 # Notes
 
 ## Open questions
-- **Should an impossible hour always be listed?** If there are more mistyped hours than the cover may leave out, the table covers some of them, and the report doesn't point to them. One hour with 400 departures in four days at an airport that takes 40 gets a table that starts at 400. We keep to the cover. The alternative is to list such hours whatever the cover, or to warn of them.
+None.
 
 ## Rules that must always hold
 1. The table is in whole movements, and never promises more departures for more arrivals.
@@ -12,6 +12,8 @@
 6. The table hugs the busiest hours: it covers the share of hours that was asked for, and wouldn't if it were one departure lower.
 7. A row that can't be read stops the run. No hour is skipped or guessed.
 8. Every line after the header that isn't blank is counted as exactly one hour, or else the run stops.
+9. A count gets a warning exactly when it's doubtful, once, in the order of the input.
+10. A warning never changes the table or the list of hours above it.
 
 ## Other rules
 - The table bends as SPEC.md says: it falls fastest at few arrivals, and then levels off. That holds even for an airport whose capacity is level at first and then steep.
@@ -28,6 +30,7 @@
 - A count above 9,999 is refused. SPEC.md gives no limit, but the table needs a row for each arrival count.
 - Column names are matched in any case and order. A second `arrivals` or `departures` is refused, but other headings may repeat or be blank. Lines that are empty or hold only spaces are ignored, and so are spaces around a count or a name, quoted or not. That includes no-break and other Unicode spaces, except outside a cell's quotes. A blank count is refused, even if its whole row is commas.
 - A CR by itself in a row's quoted cell counts as a line break, since some programs end lines that way. A row that runs past its line is refused for that, whatever else is wrong with it. A quote that opens on a row's first line and never closes is reported as not closed.
+- Warnings are written before the fit and the report. So a run that ends with 3, 4 or 141 still has them.
 - The order of the rows doesn't change the table.
 - `--cover` takes up to two decimal places. The number of hours that it allows above the table is rounded down.
 - Control characters in an hour's name are printed as U+FFFD.

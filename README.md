@@ -31,6 +31,12 @@ An hour is one line. If a quoted cell runs past the end of its line, as it does 
 
 `--cover` is the percentage of hours that have to be on or below the envelope. It's 99 by default, so up to 87 hours of a year may be above it, and none of a file with fewer than 100 hours.
 
+A count that may have been mistyped gets a warning on standard error:
+
+    runway: warning: line 6: 190 departures is far above the usual peak of 20
+
+Arrivals and departures are taken separately. The highest tenth of the hours, rounded up, is set aside, and the highest count that's left is the *usual peak*. A file of one hour has none. A count is doubtful if it's more than twice its usual peak plus 10. Each doubtful count gets one line, whatever the cover, in the order of the input, with an hour's arrivals before its departures. Warnings change neither the report nor the exit code, even if they can't be written, and a run that's refused for its input or options has none. **A milder slip, or slips in more than a tenth of the hours, can pass unseen.**
+
 It exits with 0 when it has printed a report, 1 for bad input, 2 for a bad option or a file that can't be read, 3 if the output couldn't be written, and 4 if the fit didn't converge. A closed pipe ends it with 141.
 
 ## How it fits
@@ -44,7 +50,7 @@ A few odd hours can bend that curve or tilt its table. So if there are any, thes
 
 **A row with few hours or none may be above anything that was flown.** It follows the curve or its extension, and isn't marked. Rows for stray counts with few arrivals can be far above.
 
-**Check the input for mistyped departures.** If there are more of them than the cover may leave out, some have to be covered, and they can raise the whole table. One is enough with `--cover 100`, or by default in a file of under 100 hours. An hour that's only somewhat too busy can still bend the table up to itself, and so can a few percent of the hours at one low arrival count. The last line shows none of this.
+**Check each count that gets a warning.** The counts alone can't tell a slip from a rush, so it's still fitted like any other. If there are more mistyped departures than the cover may leave out, some have to be covered, and they can raise the whole table. One is enough with `--cover 100`, or by default in a file of under 100 hours. An hour that's only somewhat too busy can still bend the table up to itself, and so can a few percent of the hours at one low arrival count. The last line shows none of this.
 
 ## What's proved
 These hold for any hours and any cover, on every run that ends with a table. They're about the table and the list as numbers, before they're laid out as text.
@@ -60,7 +66,13 @@ Of reading and printing, this much is proved.
 - Every row that the CSV library finds after the header becomes an hour, in order, or else the run stops. Its counts are the numbers in the cells that were read for it, and no number up to 9,999 is refused. None of its cells holds a line break. Finding the rows and the right cells is only tested.
 - The command fits the hours that it read, with the cover that was asked for, and makes the report from that table and the whole list of hours above it. Apart from `--help`, it prints nothing else on standard output, and exits with 0 only once it has printed the whole report.
 
+Of the warnings, this much is proved.
+- The usual peak is as defined above, and every file of two hours or more has one. A count is found exactly when it's doubtful, once and in order, with its own usual peak.
+- Departures that are more than twice those of every other hour, plus 10, are always found, if there is another hour. A count that more than a tenth of the hours reach, rounded up, never is.
+- Once the hours have been read, each count that's found gets one message, in that order. A run that's refused has none. The report is made from the same hours as were read, so a warning can't change it.
+
 ## What's only tested
+- The wording and line numbers of the warnings, against a slow model on generated hours, and on up to a century of them. That a good run writes nothing else on standard error, and that the report and the exit code are the same if that's full or closed.
 - Splitting the CSV into rows and cells, the header, blank lines and spaces, line numbers and names. Generated files mix the layouts and the other columns, and have a bad row at any place.
 - That every line after the header that isn't blank is one hour, or else the run stops, on generated logs with ditto marks and other stray quotes.
 - The report's text, including its last two lines. The tests read the printed report back, and check the table's rules, the list and the summary on generated hours. They check the table and the list for up to a century of hours.

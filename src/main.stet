@@ -3,7 +3,8 @@ import cli
 import io
 import system
 import ./capacity { Cover }
-import ./hours
+import ./doubts
+import ./hours { Hour }
 import ./newton
 import ./report
 
@@ -38,12 +39,20 @@ fn run(max_steps: Size) -> u8 {
     last report.render(_, _) returned text and io.printed() == text.bytes
   }
 
+  // The hours that were read are checked for doubtful counts once, and a refused run has no
+  // warnings.
+  claim before warn(checked) { last hours.parse(_) returned parsed and checked == parsed }
+  claim warn.calls.size == if hours.parse returned _ { 1 } else { 0 }
+
   options = cli.read<Options>("runway") catch e { return cli.report(e) }
   input = io.reader_or_stdin(options.file?.path()).read_all() catch e {
     return report_error(2, "{e}")
   }
 
   counted = hours.parse(input) catch problem { return report_error(1, problem.message()) }
+
+  // The warnings come first, so that they aren't lost when a closed pipe ends the report.
+  warn(counted)
   estimate = capacity.estimate(counted, options.cover, max_steps) catch newton.NoConvergence {} {
     return report_error(4, "the fit didn't converge")
   }
@@ -54,6 +63,23 @@ fn run(max_steps: Size) -> u8 {
   }
 
   0
+}
+
+// A warning that can't be written is dropped, and doesn't change the exit code.
+fn warn(counted: [Hour]) {
+  // Each doubtful count gets one message, in the order that they were found.
+  claim io.print_error.calls.size == doubts.find(counted).size
+  claim before io.print_error(text) {
+    doubts.find(counted).get(io.print_error.calls.size) is some(doubt)
+      and text == warning(counted, doubt)
+  }
+
+  for doubt in doubts.find(counted) { io.print_error(warning(counted, doubt)) }
+}
+
+fn warning(counted: [Hour], doubt: doubts.Doubt) -> Text {
+  "runway: warning: line {counted[doubt.position].line}: "
+    + "{doubt.count} {doubt.movement.name} is far above the usual peak of {doubt.peak}"
 }
 
 fn report_error(exit_code: u8, message: Str) -> u8 {

@@ -412,6 +412,26 @@ test "a file of one hour gets no warning" with scenarios {
   })
 }
 
+test "a run that's refused for its input or options has no warnings" with scenarios {
+  with_tool(() => {
+    expect run_command("", input: morning_with(190) + "h10,x,1\n").stderr
+      == "runway: line 12: arrivals must be a whole number from 0 to 9999\n"
+    expect run_command("--cover 0", input: morning_with(190)).stderr
+      == "runway: --cover: must be above 0 and at most 100 (see --help)\n"
+  })
+}
+
+test "a warning counts blank lines, has no commas, and doesn't wait for the fit" with scenarios {
+  input = "arrivals,departures\n1,1000\n2,900\n" + "\n".repeat(1000) + "3,9999\n"
+  scenarios.run(main_with_one_step, autostart: false, () => {
+    expect run_command("", input: input) == CommandResult {
+      exit_code: 4,
+      stderr: "runway: warning: line 1004: 9999 departures is far above the usual peak of 1000\n"
+        + "runway: the fit didn't converge\n",
+    }
+  })
+}
+
 // Reaches to either side of twice a `Few` plus 10.
 type Slip = Int where 0 <= it <= 80
 

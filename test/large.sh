@@ -17,8 +17,27 @@ make_hours() {
   }' > hours.csv
 }
 
+# Prints the usual peak of the column $1.
+usual_peak() {
+  left=$((($(wc -l < hours.csv) - 1) * 9 / 10))
+  tail -n +2 hours.csv | cut -d , -f "$1" | sort -n | sed -n "${left}p"
+}
+
+check_warnings() {
+  awk -F , -v arrivals="$(usual_peak 2)" -v departures="$(usual_peak 3)" '
+    function check(count, kind, peak) {
+      if (count <= 2 * peak + 10) return
+      print "runway: warning: line " NR ":", count, kind, "is far above the usual peak of", peak
+    }
+    NR > 1 { check($2, "arrivals", arrivals); check($3, "departures", departures) }
+  ' hours.csv | diff - warnings
+}
+
 check_report() {
-  "$PROGRAM" hours.csv > report
+  "$PROGRAM" hours.csv > report 2> err
+  # A development build adds a note of its own when it starts to skip a slow `require`.
+  sed '/^note: Testing a `require` .* this development build/d' err > warnings
+  check_warnings
   awk '
     function refuse(why) { print why ": " $0 > "/dev/stderr"; exit 1 }
     FILENAME == "report" && NF == 2 && $1 ~ /^[0-9]+$/ {
@@ -57,3 +76,4 @@ head -n 53 report > year
 printf 'h8760,100,10\nh8761,9999,0\n' >> hours.csv
 check_report
 head -n 53 report | diff year -
+[ -s warnings ]

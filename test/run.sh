@@ -36,3 +36,31 @@ if [ -w /dev/full ]; then
   expect_exit 3 sh -c '"$PROGRAM" in > /dev/full'
   expect_text err 'the output is incomplete'
 fi
+
+# Runs a command with the descriptor $1 on a pipe that has no reader.
+with_closed_pipe() (
+  descriptor=$1
+  shift
+  rm -f pipe
+  mkfifo pipe
+  exec 8<> pipe 9> pipe 8<&-
+  eval "\"\$@\" $descriptor>&9"
+)
+
+# Warnings that can't be written change neither the report nor the exit code.
+printf 'arrivals,departures\n1,5\n1,400\n' > slip
+expect_exit 0 "$PROGRAM" slip
+expect_text err 'runway: warning: line 3: 400 departures is far above the usual peak of 5'
+mv out report
+expect_exit 0 with_closed_pipe 2 "$PROGRAM" slip
+cmp out report
+expect_exit 0 sh -c '"$PROGRAM" slip 2>&-'
+cmp out report
+if [ -w /dev/full ]; then
+  expect_exit 0 sh -c '"$PROGRAM" slip 2> /dev/full'
+  cmp out report
+fi
+
+# Nor are they lost when the reader of the report goes away.
+expect_exit 141 with_closed_pipe 1 "$PROGRAM" slip
+expect_text err 'runway: warning: line 3:'
