@@ -35,6 +35,8 @@ expect_text out usage
 if [ -w /dev/full ]; then
   expect_exit 3 sh -c '"$PROGRAM" in > /dev/full'
   expect_text err 'the output is incomplete'
+  expect_exit 3 sh -c '"$PROGRAM" --help > /dev/full'
+  expect_text err 'runway: the output is incomplete'
 fi
 
 # Runs a command with the descriptor $1 on a pipe that has no reader.
