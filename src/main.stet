@@ -39,6 +39,10 @@ fn run(max_steps: Size) -> u8 {
     last report.render(_, _) returned text and io.printed() == text.bytes
   }
 
+  // Nothing ends the program behind its back, and whatever it prints, lost output gives 3.
+  claim Exit.quit never called and Console.print never called and Console.line never called
+  claim if io.with_stdout failed { result == 3 }
+
   // The hours that were read are checked for doubtful counts once, and a refused run has no
   // warnings.
   claim before warn(checked) { last hours.parse(_) returned parsed and checked == parsed }
