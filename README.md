@@ -65,6 +65,7 @@ None of this stops a single row from being too high. How closely the table hugs 
 Of reading and printing, this much is proved.
 - Every row that the CSV library finds after the header becomes an hour, in order, or else the run stops. Its counts are the numbers in the cells that were read for it, and no number up to 9,999 is refused. None of its cells holds a line break. Finding the rows and the right cells is only tested.
 - The command fits the hours that it read, with the cover that was asked for, and makes the report from that table and the whole list of hours above it. Apart from `--help`, it prints nothing else on standard output, and exits with 0 only once it has printed the whole report.
+- If a write to standard output fails, whether of the report or of the help, it exits with 3. A closed pipe ends it before that.
 
 Of the warnings, this much is proved.
 - The usual peak is as defined above, and every file of two hours or more has one. A count is found exactly when it's doubtful, once and in order, with its own usual peak.

@@ -34,8 +34,8 @@ fn run(max_steps: Size) -> u8 {
   }
 
   // Apart from --help, it prints nothing without a report, and exits with 0 only after all of one.
-  claim if not report.render called and not cli.report called { io.printed() == "".bytes }
-  claim if result == 0 and not cli.report called {
+  claim if not report.render called and not wants_help() { io.printed() == "".bytes }
+  claim if result == 0 and not wants_help() {
     last report.render(_, _) returned text and io.printed() == text.bytes
   }
 
@@ -48,7 +48,14 @@ fn run(max_steps: Size) -> u8 {
   claim before warn(checked) { last hours.parse(_) returned parsed and checked == parsed }
   claim warn.calls.size == if hours.parse returned _ { 1 } else { 0 }
 
-  options = cli.read<Options>("runway") catch e { return cli.report(e) }
+  options = cli.read<Options>("runway", prints_help: false) catch e {
+    if e.reason is :help {
+      return print(e.help.map(line => "{line.unquoted()}\n").join(""))
+    }
+
+    return cli.report(e)
+  }
+
   input = io.reader_or_stdin(options.file?.path()).read_all() catch e {
     return report_error(2, "{e}")
   }
@@ -61,7 +68,13 @@ fn run(max_steps: Size) -> u8 {
     return report_error(4, "the fit didn't converge")
   }
 
-  output = report.render(counted, estimate)
+  print(report.render(counted, estimate))
+}
+
+spec fn wants_help() -> Bool { cli.read<Options> failed cli.Error { reason: :help, .. } }
+
+// Writes all of a run's output, and returns its exit code.
+fn print(output: Str) -> u8 {
   io.with_stdout(write => write(output)) catch e {
     return report_error(3, "the output is incomplete: {e}")
   }

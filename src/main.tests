@@ -142,6 +142,21 @@ test "a missing file or a bad option exits with 2" with scenarios {
   })
 }
 
+test "--help and -h print the usage" with scenarios {
+  stdout = """
+    usage: runway [options] [FILE]
+    Fits a runway capacity envelope to hourly counts, and lists the hours that went above it.
+      FILE             CSV with the columns arrivals and departures, or else standard input
+      --cover PERCENT  the percentage of hours that the envelope has to cover (99.00 by default)
+      -h, --help
+
+    """
+
+  with_tool(() => {
+    expect run_command(each("--help", "-h")) == CommandResult { stdout }
+  })
+}
+
 fn main_with_one_step() -> u8 { run(max_steps: 1) }
 
 test "a fit that doesn't converge prints no table, and exits with 4" with scenarios {

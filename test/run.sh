@@ -66,3 +66,5 @@ fi
 # Nor are they lost when the reader of the report goes away.
 expect_exit 141 with_closed_pipe 1 "$PROGRAM" slip
 expect_text err 'runway: warning: line 3:'
+
+expect_exit 141 with_closed_pipe 1 "$PROGRAM" --help
