@@ -110,8 +110,4 @@ proof fn rank_in_sorted(counts: [Count], at: Int) {
   require counts.sorted((a, b) => a < b), 0 <= at < counts.size
   claim counts.count(count => count > counts[at]) < counts.size - at
   claim counts.count(count => count >= counts[at]) >= counts.size - at
-
-  count_join(counts[..at + 1], counts[at + 1..], count => count > counts[at])
-  count_range(counts[..at + 1], count => count > counts[at])
-  count_join(counts[..at], counts[at..], count => count >= counts[at])
 }
