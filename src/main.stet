@@ -41,6 +41,7 @@ fn run(max_steps: Size) -> u8 {
 
   // Nothing ends the program behind its back, and whatever it prints, lost output gives 3.
   claim Exit.quit never called and Console.print never called and Console.line never called
+  claim never uses Stdout except [io.with_stdout, cli.read, cli.report]
   claim if io.with_stdout failed { result == 3 }
 
   // The hours that were read are checked for doubtful counts once, and a refused run has no
