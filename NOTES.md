@@ -4,29 +4,47 @@
 None.
 
 ## Rules that must always hold
+"The table" is whichever one is printed: the envelope, or with `--frontier` the frontier.
+
 1. The table is in whole movements, and never promises more departures for more arrivals.
-2. The table's second differences are never negative.
+2. The envelope's second differences are never negative.
 3. An hour is reported exactly when its departures exceed the table's value for its arrivals, and by that difference.
 4. Each such hour is reported once, in the order of the input.
 5. Every hour's arrival count has a row in the table, and no row is negative.
-6. The table hugs the busiest hours: it covers the share of hours that was asked for, and wouldn't if it were one departure lower.
+6. The table covers the share of hours that was asked for. The envelope also hugs the busiest hours: it wouldn't cover them if it were one departure lower.
 7. A row that can't be read stops the run. No hour is skipped or guessed.
 8. Every line after the header that isn't blank is counted as exactly one hour, or else the run stops.
 9. A count gets a warning exactly when it's doubtful, once, in the order of the input.
 10. A warning never changes the table or the list of hours above it.
+11. The frontier promises no more than was flown: every corner is a real hour, and no row up to the last corner is above the line through them.
+12. No kept hour is above the frontier.
 
 ## Other rules
+### The envelope
 - The table bends as SPEC.md says: it falls fastest at few arrivals, and then levels off. That holds even for an airport whose capacity is level at first and then steep.
 - Each step down is a whole number, and no larger than the step before, even where the true capacity falls by fractions.
-- The cover is 99 by default.
-- Every row is an hour of its own, even if its name repeats, as it does when the clocks go back.
 - Rows with few hours or none follow the curve or its extension, and aren't marked.
-- The table runs from the fewest arrivals in the input to the most, with every count between. It doesn't guess beyond them.
 - A stray arrival count doesn't stretch the smooth curve. A count is stray if it's among the 1% of hours with the most arrivals, or the fewest, and is cut off from the others by a gap of more than one plus an eighth of the range that's left without those two 1%. So a file of under 100 hours has none. Its hour is still covered or reported like any other. Beyond the curve, the table stays level toward more arrivals and carries on its first step toward fewer, and the report's last line leaves those rows out.
 - The other curves below are tried too, alone and together. The one that's printed is the one whose table has the lowest sum over the arrival counts that occur and aren't stray. In a tie, the plainer one wins.
   - One that ignores the freak hours. Hours are measured from a rough curve that leaves a quarter of them above it. A freak is higher than any hour that has to be covered, by one plus an eighth of that curve's height. At most a tenth of the hours are freaks. They're still covered or reported like any other.
   - One that starts at the fewest arrivals, if a stray hour there has more departures than the rough curve's start.
   - One that ends before a gap in the arrival counts, if the gap is more than one plus an eighth of the range below it, and at most a tenth of the hours lie beyond it.
+
+### The frontier
+- K is the number of hours that the cover allows above the table. An hour's *lead* is the least whole number, zero or more, that must be taken from both of its counts before more than K hours, itself included, have at least that many arrivals and at least that many departures. A count may go below zero for this.
+- The hours are ranked by greatest lead, then by most arrivals and departures together, then by most departures. The first K are set aside, and the rest are *kept*. Being set aside doesn't by itself list an hour.
+- The first corner is the kept hour with the most departures, and of those the most arrivals. The last is the kept hour with the most arrivals, and of those the most departures. They may be the same. They're joined by the lowest line that only bends downward and has no kept hour above it. Each bend is a corner too, and an hour on a straight stretch isn't.
+- Up to the first corner, a row has that corner's departures. Between corners it has the line's exact height, rounded down. Past the last corner it has 0.
+- The corners are shown by rising arrivals. Where several hours have a corner's counts, the first in the input is shown, set aside or not.
+- The last line gives the most arrivals, the most departures and the most together, each among the kept hours, and without commas.
+- The order of the rows doesn't change the corners' counts.
+- Input, refusals, warnings and exit codes are as for the envelope, except that it never exits with 4.
+- A million hours take only seconds, whatever the counts and the cover.
+
+### Both
+- The cover is 99 by default.
+- Every row is an hour of its own, even if its name repeats, as it does when the clocks go back.
+- The table runs from the fewest arrivals in the input to the most, with every count between. It doesn't guess beyond them.
 - A count above 9,999 is refused. SPEC.md gives no limit, but the table needs a row for each arrival count.
 - Column names are matched in any case and order. A second `arrivals` or `departures` is refused, but other headings may repeat or be blank. Lines that are empty or hold only spaces are ignored, and so are spaces around a count or a name, quoted or not. That includes no-break and other Unicode spaces, except outside a cell's quotes. A blank count is refused, even if its whole row is commas.
 - A CR by itself in a row's quoted cell counts as a line break, since some programs end lines that way. A row that runs past its line is refused for that, whatever else is wrong with it. A quote that opens on a row's first line and never closes is reported as not closed.
