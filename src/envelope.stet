@@ -1,4 +1,5 @@
 // The table of the most departures that go with each number of arrivals, in whole movements.
+import ./exceedances { Exceedance }
 import ./hours { Count, Hour, max_count }
 
 // `departures` has a row for each arrival count, starting at `fewest_arrivals`.
@@ -183,36 +184,6 @@ fn Envelope.count_above(self, hours: [Hour], lift: Int) -> Int {
   hours.count(hour => hour.departures - @limit(hour.arrivals) > lift)
 }
 
-// An hour that went above the table. `position` is its index among the hours.
-pub data Exceedance { position: Size, limit: Int, excess: Int }
-
 pub fn Envelope.exceedances(self, hours: [Hour]) -> List<Exceedance> {
-  require every hour in hours { @has_row(hour.arrivals) }
-
-  // An hour is reported exactly when its departures exceed the table's value for its arrivals.
-  claim every position, hour in hours {
-    result.any(found => found.position == position)
-      == (hour.departures > @departures[hour.arrivals - @fewest_arrivals])
-  }
-
-  // Each is reported once, in the order of the input.
-  claim every i in 1..result.size { result[i - 1].position < result[i].position }
-
-  // Each is a real hour, shown with its row of the table and how far above that it went.
-  claim every found in result {
-    found.position < hours.size
-      and found.limit == @departures[hours[found.position].arrivals - @fewest_arrivals]
-      and found.limit + found.excess == hours[found.position].departures
-      and found.excess > 0
-  }
-
-  var found = List<Exceedance>()
-  for position, hour in hours {
-    limit = @limit(hour.arrivals)
-    if hour.departures > limit {
-      found.push(Exceedance { position, limit, excess: hour.departures - limit })
-    }
-  }
-
-  found
+  exceedances.find(hours, @fewest_arrivals, @departures)
 }

@@ -1,45 +1,49 @@
 // Lays out the table, the hours that went above it, and a summary.
 import unicode
 import ./capacity { Capacity }
-import ./envelope { Envelope, Exceedance }
-import ./hours { Hour }
+import ./exceedances { Exceedance }
+import ./hours { Count, Hour }
 
 // `hours` are the ones that `capacity` was estimated from.
 pub fn render(hours: [Hour], capacity: Capacity) -> Text {
   // What's laid out is that table, and all of the hours that were found above it.
-  claim envelope_table called and exceedance_table called
-  claim before envelope_table(shown) { shown == capacity.envelope }
-  claim before exceedance_table(listed, exceeding) {
-    last Envelope.exceedances(table, checked) returned found
-      and table == capacity.envelope
+  claim row_table called and exceedance_table called
+  claim before row_table(fewest, rows) {
+    fewest == capacity.envelope.fewest_arrivals and rows == capacity.envelope.departures
+  }
+
+  claim before exceedance_table(listed, exceeding, _) {
+    last exceedances.find(checked, fewest, rows) returned found
+      and fewest == capacity.envelope.fewest_arrivals
+      and rows == capacity.envelope.departures
       and checked == hours
       and listed == hours
       and exceeding == found
   }
 
-  above = capacity.envelope.exceedances(hours)
+  envelope = capacity.envelope
+  above = envelope.exceedances(hours)
+  gap = capacity.largest_gap().to_fixed(1)
   sections = [
-    "Capacity envelope\n{envelope_table(capacity.envelope)}",
-    "Hours above the envelope\n{exceedance_table(hours, above)}",
-    summary(hours.size, above.size, capacity.largest_gap()),
+    "Capacity envelope\n{row_table(envelope.fewest_arrivals, envelope.departures)}",
+    "Hours above the envelope\n{exceedance_table(hours, above, "envelope")}",
+    count_line(hours.size, above.size, "envelope")
+      + "The table differs from the smooth curve by up to {gap} departures.\n",
   ]
 
   sections.join("\n")
 }
 
-fn envelope_table(envelope: Envelope) -> Text {
+fn row_table(fewest_arrivals: Count, departures: [Int]) -> Text {
   var rows: List<List<Text>> = [["arrivals", "departures"]]
-  for at, departures in envelope.departures {
-    rows.push(["{envelope.fewest_arrivals + at}", "{departures}"])
-  }
-
+  for at, limit in departures { rows.push(["{fewest_arrivals + at}", "{limit}"]) }
   unicode.format_table(rows, [:right, :right])
 }
 
-fn exceedance_table(hours: [Hour], above: [Exceedance]) -> Text {
+fn exceedance_table(hours: [Hour], above: [Exceedance], table_name: Str) -> Text {
   if above.is_empty() { return "none\n" }
 
-  var rows: List<List<Text>> = [["line", "arrivals", "departures", "envelope", "excess", "hour"]]
+  var rows: List<List<Text>> = [["line", "arrivals", "departures", table_name, "excess", "hour"]]
   for found in above {
     hour = hours[found.position]
     numbers: List<Int> = [hour.line, hour.arrivals, hour.departures, found.limit, found.excess]
@@ -49,7 +53,6 @@ fn exceedance_table(hours: [Hour], above: [Exceedance]) -> Text {
   unicode.format_table(rows, [:right, :right, :right, :right, :right, :left])
 }
 
-fn summary(total: Int, above: Int, largest_gap: F64) -> Text {
-  "{above.with_commas()} of {total.with_noun("hour", "hours")} went above the envelope.\n"
-    + "The table differs from the smooth curve by up to {largest_gap.to_fixed(1)} departures.\n"
+fn count_line(total: Int, above: Int, table_name: Str) -> Text {
+  "{above.with_commas()} of {total.with_noun("hour", "hours")} went above the {table_name}.\n"
 }
