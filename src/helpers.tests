@@ -1,9 +1,18 @@
 // Hours for the tests of several modules.
 import random
-import ./hours { Count, Hour }
+import ./hours { Count, Hour, Point }
 
 pub fn hours_of(counts: [(Count, Count)]) -> List<Hour> {
   counts.map(((arrivals, departures)) => Hour { line: 0, name: "", arrivals, departures })
+}
+
+pub fn points_of(counts: [(Count, Count)]) -> List<Point> {
+  counts.map(((arrivals, departures)) => Point { arrivals, departures })
+}
+
+// Two digits of a drawn number make an hour. A small base gives many ties, and a large one few.
+pub fn drawn_counts(numbers: [u16], base: Int) -> List<(Count, Count)> {
+  numbers.map(number => (Count(number % base), Count(number / base % base)))
 }
 
 pub type Airport =

@@ -10,6 +10,13 @@ pub type Count = Int where 0 <= it <= max_count
 // One row of the input. Its name is the cells other than the two counts.
 pub data Hour { line: Int, name: Text, arrivals: Count, departures: Count }
 
+// An hour's two counts, which are all that shape a frontier.
+pub data Point { arrivals: Count, departures: Count }
+
+pub fn Hour.point(self) -> Point { Point { arrivals: @arrivals, departures: @departures } }
+
+pub fn Point.together(self) -> Int { @arrivals + @departures }
+
 pub type Problem =
   | not_utf8
   | not_csv(csv.ParseError)
