@@ -21,3 +21,33 @@ pub fn kept(counts: [(Count, Count)], allowed: Int) -> List<(Count, Count)> {
 
   left.map(ranked => ranked.1)
 }
+
+// The hours from the first corner's arrivals on are corners, unless another hour has more
+// departures with the same arrivals, or a line between two others passes through or over them.
+pub fn corners(hours: [(Count, Count)]) -> List<(Count, Count)> {
+  first = hours.max_by(hour => (hour.1, hour.0)) else panic("there is an hour")
+  distinct = Set.of(hours).keys().filter(hour => hour.0 >= first.0).sorted()
+  distinct.filter(hour => {
+    is_topped = distinct.any(other => other.0 == hour.0 and other.1 > hour.1)
+    not is_topped and not distinct.any(left => distinct.any(right => {
+      left.0 < hour.0 < right.0 and is_under(left, right, hour.0, hour.1)
+    }))
+  })
+}
+
+// Whether these counts are on or under the line from `left` to `right`.
+fn is_under(left: (Count, Count), right: (Count, Count), arrivals: Int, departures: Int) -> Bool {
+  (departures - right.1) * (right.0 - left.0) <= (left.1 - right.1) * (right.0 - arrivals)
+}
+
+// Counts up from zero for as long as the row stays under every stretch of the line.
+pub fn row(bends: [(Count, Count)], arrivals: Int) -> Int {
+  if arrivals > bends[bends.size - 1].0 { return 0 }
+  for departures in 0..bends[0].1 {
+    for at in 1..bends.size {
+      if not is_under(bends[at - 1], bends[at], arrivals, departures + 1) { return departures }
+    }
+  }
+
+  bends[0].1
+}
