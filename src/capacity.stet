@@ -80,7 +80,7 @@ spec fn is_enough(covered: Int, total: Int, cover: Cover) -> Bool {
   covered * 10_000 >= total * cover.units
 }
 
-fn allowed_above(total: Size, cover: Cover) -> Size { total * (10_000 - cover.units) / 10_000 }
+pub fn allowed_above(total: Size, cover: Cover) -> Size { total * (10_000 - cover.units) / 10_000 }
 
 // A smooth curve's height at each arrival count from `start`.
 type Candidate { start: Count, curve: List<F64> }
@@ -146,7 +146,7 @@ fn Candidate.envelope_for(self, hours: [Hour], allowed: Size) -> Envelope {
   Envelope.under(@start, @curve.map(whole)).extended(fewest, most).lowest_covering(hours, allowed)
 }
 
-fn arrival_range(hours: [Hour]) -> (Count, Count) {
+pub fn arrival_range(hours: [Hour]) -> (Count, Count) {
   fewest = hours.min_by(hour => hour.arrivals) else panic("there is an hour")
   most = hours.max_by(hour => hour.arrivals) else panic("there is an hour")
   (fewest.arrivals, most.arrivals)
