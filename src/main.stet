@@ -1,9 +1,10 @@
-// runway [FILE] [--cover PERCENT]
+// runway [FILE] [--cover PERCENT] [--frontier]
 import cli
 import io
 import system
 import ./capacity { Cover }
 import ./doubts
+import ./frontier
 import ./hours { Hour }
 import ./newton
 import ./report
@@ -12,6 +13,7 @@ import ./report
 data Options {
   file: cli.FileOrDash?,  // CSV with the columns arrivals and departures, or else standard input
   cover: Cover = 99,      // the percentage of hours that the envelope has to cover
+  frontier: Bool,         // print a frontier that follows what was flown, in place of the envelope
 }
 
 Options is cli.Cli { file as "FILE", cover as "--cover PERCENT" }
@@ -23,7 +25,16 @@ fn run(max_steps: Size) -> u8 {
   // The table is fitted to all of the hours that were read, for the cover that was asked for.
   claim before capacity.estimate(fitted, cover, _) {
     (last hours.parse(_) returned parsed and fitted == parsed)
-      and any cli.read<Options>(_, _, _, _, _) returned chosen { cover == chosen.cover }
+      and any cli.read<Options>(_, _, _, _, _) returned chosen {
+        cover == chosen.cover and not chosen.frontier
+      }
+  }
+
+  claim before frontier.find(followed, cover) {
+    (last hours.parse(_) returned parsed and followed == parsed)
+      and any cli.read<Options>(_, _, _, _, _) returned chosen {
+        cover == chosen.cover and chosen.frontier
+      }
   }
 
   // The report is made from that table and the same hours.
@@ -33,10 +44,18 @@ fn run(max_steps: Size) -> u8 {
       and identical(shown, found)
   }
 
+  claim before report.render_frontier(listed, shown) {
+    last frontier.find(followed, _) returned found and listed == followed and shown == found
+  }
+
   // Apart from --help, it prints nothing without a report, and exits with 0 only after all of one.
-  claim if not report.render called and not wants_help() { io.printed() == "".bytes }
+  claim if not report.render called and not report.render_frontier called and not wants_help() {
+    io.printed() == "".bytes
+  }
+
   claim if result == 0 and not wants_help() {
-    last report.render(_, _) returned text and io.printed() == text.bytes
+    (last report.render(_, _) returned text and io.printed() == text.bytes)
+      or (last report.render_frontier(_, _) returned text and io.printed() == text.bytes)
   }
 
   // Nothing ends the program behind its back, and whatever it prints, lost output gives 3.
@@ -65,6 +84,10 @@ fn run(max_steps: Size) -> u8 {
 
   // The warnings come first, so that they aren't lost when a closed pipe ends the report.
   warn(counted)
+  if options.frontier {
+    return print(report.render_frontier(counted, frontier.find(counted, options.cover)))
+  }
+
   estimate = capacity.estimate(counted, options.cover, max_steps) catch newton.NoConvergence {} {
     return report_error(4, "the fit didn't converge")
   }

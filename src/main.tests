@@ -148,6 +148,7 @@ test "--help and -h print the usage" with scenarios {
     Fits a runway capacity envelope to hourly counts, and lists the hours that went above it.
       FILE             CSV with the columns arrivals and departures, or else standard input
       --cover PERCENT  the percentage of hours that the envelope has to cover (99.00 by default)
+      --frontier       print a frontier that follows what was flown, in place of the envelope
       -h, --help
 
     """
@@ -468,5 +469,265 @@ test "a count gets a warning exactly when it's doubtful, and the report is as it
   with_tool(() => {
     expect run_command("--cover {cover}", input: input)
       == CommandResult { stdout, stderr: model_warnings(counts) }
+  })
+}
+
+test "a frontier is level, then bends at its corners, and skips a straight stretch" with scenarios {
+  input = "hour,arrivals,departures\nh0,0,4\nh1,2,20\nh2,3,20\nh3,5,19\nh4,7,17\nh5,6,18\n"
+    + "h6,4,12\nh7,8,11\nh8,9,10\nh9,9,3\nh10,1,19\n"
+  stdout = """
+    Capacity frontier
+    arrivals  departures
+           0          20
+           1          20
+           2          20
+           3          20
+           4          19
+           5          19
+           6          18
+           7          17
+           8          13
+           9          10
+
+    Corners
+    line  arrivals  departures  hour
+       4         3          20  h2
+       5         5          19  h3
+       6         7          17  h4
+      10         9          10  h8
+
+    Hours above the frontier
+    none
+
+    0 of 11 hours went above the frontier.
+    Most in an hour: arrivals 9, departures 20, together 24.
+
+    """
+
+  with_tool(() => {
+    expect run_command("--frontier", input: input) == CommandResult { stdout }
+  })
+}
+
+test "the README's example of a frontier" with scenarios {
+  stdout = """
+    Capacity frontier
+    arrivals  departures
+           2          20
+           3          18
+           4          16
+           5          14
+           6          12
+           7          11
+
+    Corners
+    line  arrivals  departures  hour
+       3         2          20  06:00
+       9         7          11  12:00
+
+    Hours above the frontier
+    line  arrivals  departures  frontier  excess  hour
+       6         5          19        14       5  09:00
+
+    1 of 10 hours went above the frontier.
+    Most in an hour: arrivals 7, departures 20, together 22.
+
+    """
+
+  with_tool(() => {
+    expect run_command("morning.csv --cover 90 --frontier") == CommandResult { stdout }
+  })
+}
+
+test "a tie in lead goes by the counts together, and then by the departures" with scenarios {
+  input = "hour,arrivals,departures\nh0,6,4\nh1,5,7\nh2,3,9\nh3,2,8\nh4,4,6\nh5,5,3\nh6,1,1\n"
+    + "h7,2,2\n"
+  stdout = """
+    Capacity frontier
+    arrivals  departures
+           1           8
+           2           8
+           3           7
+           4           7
+           5           7
+           6           4
+
+    Corners
+    line  arrivals  departures  hour
+       5         2           8  h3
+       3         5           7  h1
+       2         6           4  h0
+
+    Hours above the frontier
+    line  arrivals  departures  frontier  excess  hour
+       4         3           9         7       2  h2
+
+    1 of 8 hours went above the frontier.
+    Most in an hour: arrivals 6, departures 8, together 12.
+
+    """
+
+  with_tool(() => {
+    expect run_command("--frontier --cover 87.5", input: input) == CommandResult { stdout }
+  })
+}
+
+test "a corner shows its first hour, and being set aside doesn't list an hour" with scenarios {
+  input = "hour,arrivals,departures\nh0,1,10\nh1,4,12\nh2,2,10\nh3,4,12\nh4,3,30\nh5,5,6\n"
+    + "h6,5,6\nh7,5,6\nh8,3,9\nh9,1,10\n"
+  stdout = """
+    Capacity frontier
+    arrivals  departures
+           1          12
+           2          12
+           3          12
+           4          12
+           5           6
+
+    Corners
+    line  arrivals  departures  hour
+       3         4          12  h1
+       7         5           6  h5
+
+    Hours above the frontier
+    line  arrivals  departures  frontier  excess  hour
+       6         3          30        12      18  h4
+
+    1 of 10 hours went above the frontier.
+    Most in an hour: arrivals 5, departures 12, together 16.
+
+    """
+
+  with_tool(() => {
+    expect run_command("--frontier --cover 80", input: input) == CommandResult { stdout }
+  })
+}
+
+test "rows past the last corner are 0, and the warnings are as for the envelope" with scenarios {
+  input = "hour,arrivals,departures\nh0,1,9\nh1,2,9\nh2,3,7\nh3,19,5\nh4,2,5\nh5,1,9\nh6,3,7\n"
+    + "h7,2,9\nh8,12,0\nh9,3,7\nh10,4,2\n"
+  stdout = """
+    Capacity frontier
+    arrivals  departures
+           1           9
+           2           9
+           3           7
+           4           2
+           5           0
+           6           0
+           7           0
+           8           0
+           9           0
+          10           0
+          11           0
+          12           0
+          13           0
+          14           0
+          15           0
+          16           0
+          17           0
+          18           0
+          19           0
+
+    Corners
+    line  arrivals  departures  hour
+       3         2           9  h1
+       4         3           7  h2
+      12         4           2  h10
+
+    Hours above the frontier
+    line  arrivals  departures  frontier  excess  hour
+       5        19           5         0       5  h3
+
+    1 of 11 hours went above the frontier.
+    Most in an hour: arrivals 4, departures 9, together 11.
+
+    """
+
+  stderr = "runway: warning: line 5: 19 arrivals is far above the usual peak of 4\n"
+  with_tool(() => {
+    expect run_command("--frontier --cover 80", input: input) == CommandResult { stdout, stderr }
+  })
+}
+
+test "hours that repeat stay corners when one of them is set aside" with scenarios {
+  input = "hour,arrivals,departures\nh0,0,12\nh1,0,12\nh2,6,0\nh3,6,0\nh4,2,5\n"
+  stdout = """
+    Capacity frontier
+    arrivals  departures
+           0          12
+           1          10
+           2           8
+           3           6
+           4           4
+           5           2
+           6           0
+
+    Corners
+    line  arrivals  departures  hour
+       2         0          12  h0
+       4         6           0  h2
+
+    Hours above the frontier
+    none
+
+    0 of 5 hours went above the frontier.
+    Most in an hour: arrivals 6, departures 12, together 12.
+
+    """
+
+  with_tool(() => {
+    expect run_command("--frontier --cover 80", input: input) == CommandResult { stdout }
+  })
+}
+
+test "a frontier of one hour with no name has no commas in its numbers" with scenarios {
+  input = "departures,arrivals\n3400,1200\n"
+  stdout = """
+    Capacity frontier
+    arrivals  departures
+        1200        3400
+
+    Corners
+    line  arrivals  departures  hour
+       2      1200        3400
+
+    Hours above the frontier
+    none
+
+    0 of 1 hour went above the frontier.
+    Most in an hour: arrivals 1200, departures 3400, together 4600.
+
+    """
+
+  with_tool(() => {
+    expect run_command("--frontier --cover 0.01", input: input) == CommandResult { stdout }
+  })
+}
+
+test "a frontier is refused just as an envelope is" with scenarios {
+  input = "hour,arrivals,departures\n06:00,2,20\n07:00,3,\n08:00,4,15\n"
+  with_tool(() => {
+    expect run_command("--frontier", input: input) == CommandResult {
+      exit_code: 1,
+      stderr: "runway: line 3: departures must be a whole number from 0 to 9999\n",
+    }
+
+    for args in ["x", "morning.csv --cover 0", "-"] {
+      expect run_command("{args} --frontier", input: "") == run_command(args, input: "")
+    }
+  })
+}
+
+test "a frontier doesn't need the fit to converge" with scenarios {
+  scenarios.run(main_with_one_step, autostart: false, () => {
+    expect run_command("--frontier", input: morning.utf8_lossy()).exit_code == 0
+  })
+}
+
+test "a corner's name can't forge a row or drive the terminal" with scenarios {
+  with_tool(() => {
+    input = "hour,arrivals,departures\n\"a\u{b}b\u{1b}\",1,9\n"
+    expect run_command("--frontier", input: input).stdout.contains("9  a\u{fffd}b\u{fffd}\n")
   })
 }

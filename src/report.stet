@@ -2,6 +2,7 @@
 import unicode
 import ./capacity { Capacity }
 import ./exceedances { Exceedance }
+import ./frontier { Frontier }
 import ./hours { Count, Hour }
 
 // `hours` are the ones that `capacity` was estimated from.
@@ -34,10 +35,36 @@ pub fn render(hours: [Hour], capacity: Capacity) -> Text {
   sections.join("\n")
 }
 
+// `hours` are the ones that `frontier` was found from.
+pub fn render_frontier(hours: [Hour], frontier: Frontier) -> Text {
+  above = exceedances.find(hours, frontier.fewest_arrivals, frontier.departures)
+  limits = frontier.limits
+  sections = [
+    "Capacity frontier\n{row_table(frontier.fewest_arrivals, frontier.departures)}",
+    "Corners\n{corner_table(hours, frontier.corners)}",
+    "Hours above the frontier\n{exceedance_table(hours, above, "frontier")}",
+    count_line(hours.size, above.size, "frontier")
+      + "Most in an hour: arrivals {limits.arrivals}, departures {limits.departures}, "
+      + "together {limits.together}.\n",
+  ]
+
+  sections.join("\n")
+}
+
 fn row_table(fewest_arrivals: Count, departures: [Int]) -> Text {
   var rows: List<List<Text>> = [["arrivals", "departures"]]
   for at, limit in departures { rows.push(["{fewest_arrivals + at}", "{limit}"]) }
   unicode.format_table(rows, [:right, :right])
+}
+
+fn corner_table(hours: [Hour], corners: [Size]) -> Text {
+  var rows: List<List<Text>> = [["line", "arrivals", "departures", "hour"]]
+  for position in corners {
+    hour = hours[position]
+    rows.push(["{hour.line}", "{hour.arrivals}", "{hour.departures}", hour.name])
+  }
+
+  unicode.format_table(rows, [:right, :right, :right, :left])
 }
 
 fn exceedance_table(hours: [Hour], above: [Exceedance], table_name: Str) -> Text {
