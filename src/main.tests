@@ -3,6 +3,7 @@ import tasks
 import server/scenarios { CommandResult, run_command, start_command }
 import ./helpers
 import ./hours { Count }
+import ./model
 
 const morning: [u8] = embed "../examples/morning.csv"
 
@@ -730,4 +731,71 @@ test "a corner's name can't forge a row or drive the terminal" with scenarios {
     input = "hour,arrivals,departures\n\"a\u{b}b\u{1b}\",1,9\n"
     expect run_command("--frontier", input: input).stdout.contains("9  a\u{fffd}b\u{fffd}\n")
   })
+}
+
+// Runs the command on these hours, and compares all of its report with the slow model's.
+fn check_frontier(counts: [(Count, Count)], cover: Cover) {
+  ran = run_command("--frontier --cover {cover}", input: as_csv(counts))
+  expect ran.exit_code == 0
+  expect ran.stderr == model_warnings(counts)
+  sections = ran.stdout.split_text("\n\n").list()
+  expect sections.size == 4
+
+  var allowed = 0
+  while (counts.size - allowed - 1) * 10_000 >= counts.size * cover.units { allowed += 1 }
+  kept = model.kept(counts, allowed)
+  bends = model.corners(kept)
+
+  var rows = List<List<Int>>(), corners = List<List<Int>>(), above = List<List<Int>>()
+  seen = counts.map(hour => hour.0).sorted()
+  for arrivals in seen[0]..=seen[seen.size - 1] {
+    rows.push([arrivals, model.row(bends, arrivals)])
+  }
+
+  for bend in bends {
+    corners.push([(counts.find(bend) else panic("it's an hour")) + 2, bend.0, bend.1])
+  }
+
+  for index, (arrivals, departures) in counts {
+    row = model.row(bends, arrivals)
+    if departures > row {
+      above.push([index + 2, arrivals, departures, row, departures - row])
+    }
+  }
+
+  expect printed_rows(sections[0]) == rows
+  expect printed_rows(sections[1]) == corners
+  expect printed_rows(sections[2]) == above
+  expect above.size <= allowed
+
+  total = if counts.size == 1 { "1 hour" } else { "{counts.size} hours" }
+  last = kept.size - 1
+  expect sections[3]
+    == "{above.size} of {total} went above the frontier.\n"
+      + "Most in an hour: arrivals {kept.map(hour => hour.0).sorted()[last]}, "
+      + "departures {kept.map(hour => hour.1).sorted()[last]}, "
+      + "together {kept.map(hour => hour.0 + hour.1).sorted()[last]}.\n"
+
+  // The order of the rows changes neither the table nor the corners' counts.
+  again = run_command("--frontier --cover {cover}", input: as_csv(counts.sorted())).stdout
+  reordered = again.split_text("\n\n").list()
+  expect reordered[0] == sections[0] and reordered[3] == sections[3]
+  expect printed_rows(reordered[1]).map(corner => (corner[1], corner[2]))
+    == corners.map(corner => (corner[1], corner[2]))
+}
+
+test "the frontier's report matches a slow model" (
+  numbers: [u16; 31],
+  size: Few,
+  base: Slip,
+  cover: Cover,
+) with scenarios {
+  counts = helpers.drawn_counts(numbers[..size + 1], base + 2)
+  with_tool(() => check_frontier(counts, cover))
+}
+
+test "and it does for four days at any airport" (airport: helpers.Airport, day: u8, cover: Cover)
+    with scenarios {
+  days = airport.year()[24 * Int(day)..][..96].map(hour => (hour.arrivals, hour.departures))
+  with_tool(() => check_frontier(days, each(cover, 95)))
 }
