@@ -4,6 +4,7 @@ import ./hours { Count, Point }
 // Returns the string's two ends and its bends, by rising arrivals.
 pub fn find(points: [Point]) -> List<Point> {
   require points.size > 0
+  claim is_taut(result, points)
 
   // Each corner takes a search, so it's made among one hour for each arrival count.
   tops = busiest_by_arrivals(points)
@@ -11,17 +12,107 @@ pub fn find(points: [Point]) -> List<Point> {
     tops.max_by(point => (point.departures, point.arrivals)) else panic("there is an hour")
   var found: List<Point> = [corner]
   while next_corner(tops, corner) is some(next) {
+    invariant found.size > 0 and corner == found[found.size - 1]
+    invariant every each in found { tops.has(each) }
+    invariant is_top_for(found[0], tops, 0)
+    invariant is_top_for(corner, tops, corner.arrivals)
+    invariant falls(found)
+    invariant every i in 2..found.size { bends_down(found[i - 2], found[i - 1], found[i]) }
+    invariant every i in 1..found.size { is_next(tops, found[i - 1], found[i]) }
+
+    proof next_falls(tops, corner, next)
     found.push(next)
     corner = next
+  }
+
+  prove every i in 1..found.size { is_over(found[i - 1], found[i], points) } by {
+    stays_over(points, tops, found[i - 1], found[i])
   }
 
   found
 }
 
+// Whether these are the corners of the lowest line that only bends downward, and has none of the
+// hours above it. No line can be lower, since each of its corners is one of the hours.
+pub spec fn is_taut(corners: [Point], points: [Point]) -> Bool {
+  corners.size > 0
+    and (every corner in corners { points.has(corner) })
+    and is_top_for(corners[0], points, 0)
+    and is_last(corners[corners.size - 1], points)
+    and falls(corners)
+    and (every i in 2..corners.size { bends_down(corners[i - 2], corners[i - 1], corners[i]) })
+    and every i in 1..corners.size { is_over(corners[i - 1], corners[i], points) }
+}
+
+// Of the hours with at least `fewest` arrivals, whether `top` has the most departures, and of those
+// the most arrivals.
+spec fn is_top_for(top: Point, points: [Point], fewest: Int) -> Bool {
+  every point in points {
+    point.arrivals < fewest
+      or point.departures < top.departures
+      or (point.departures == top.departures and point.arrivals <= top.arrivals)
+  }
+}
+
+// Whether `last` has the most arrivals, and of those the most departures.
+spec fn is_last(last: Point, points: [Point]) -> Bool {
+  every point in points {
+    point.arrivals < last.arrivals
+      or (point.arrivals == last.arrivals and point.departures <= last.departures)
+  }
+}
+
+// Whether each corner has more arrivals and fewer departures than those before it.
+pub spec fn falls(corners: [Point]) -> Bool {
+  every i in 0..corners.size {
+    every j in 0..i {
+      corners[j].arrivals < corners[i].arrivals and corners[j].departures > corners[i].departures
+    }
+  }
+}
+
+spec fn bends_down(from: Point, corner: Point, to: Point) -> Bool {
+  headroom(from, corner, to.arrivals, to.departures) > 0
+}
+
+// Whether none of the hours beyond `from` is above the line from there through `to`.
+spec fn is_over(from: Point, to: Point, points: [Point]) -> Bool {
+  every point in points {
+    point.arrivals <= from.arrivals or headroom(from, to, point.arrivals, point.departures) >= 0
+  }
+}
+
+// How far the line through `from` and `to` is above these counts, times the arrivals between those
+// two.
+spec fn headroom(from: Point, to: Point, arrivals: Int, departures: Int) -> Int {
+  from.departures * (to.arrivals - arrivals)
+    + to.departures * (arrivals - from.arrivals)
+    - departures * (to.arrivals - from.arrivals)
+}
+
+// Whether the line from `corner` through `next` is over the hours beyond it, and touches none
+// that's beyond `next`.
+spec fn is_next(points: [Point], corner: Point, next: Point) -> Bool {
+  corner.arrivals < next.arrivals and every point in points { is_outdone(corner, next, point) }
+}
+
+spec fn is_outdone(corner: Point, next: Point, point: Point) -> Bool {
+  room = headroom(corner, next, point.arrivals, point.departures)
+  point.arrivals <= corner.arrivals or room > 0 or (room == 0 and point.arrivals <= next.arrivals)
+}
+
 // Returns the hour with the most departures for each arrival count that occurs.
 fn busiest_by_arrivals(points: [Point]) -> List<Point> {
+  claim every top in result { points.has(top) }
+  claim has_tops(result, points)
+
   var busiest = Map<Count, Point>()
-  for point in points {
+  for at, point in points {
+    invariant every arrivals, top in busiest { top.arrivals == arrivals and points.has(top) }
+    invariant every done in points[..at] {
+      busiest.get(done.arrivals) is some(top) and top.departures >= done.departures
+    }
+
     if busiest.get(point.arrivals) is some(top) and top.departures >= point.departures { continue }
     busiest[point.arrivals] = point
   }
@@ -32,12 +123,27 @@ fn busiest_by_arrivals(points: [Point]) -> List<Point> {
 // Of the hours with more arrivals than `corner`, returns the one that it falls least steeply to. In
 // a tie that's the farthest, since the others are on a straight stretch.
 fn next_corner(points: [Point], corner: Point) -> Point? {
+  claim if result is some(next) {
+    points.has(next) and is_next(points, corner, next)
+  } else {
+    every point in points { point.arrivals <= corner.arrivals }
+  }
+
   var best: Point? = none
-  for point in points {
+  for at, point in points {
+    invariant if best is some(next) {
+      points.has(next) and is_next(points[..at], corner, next)
+    } else {
+      every done in points[..at] { done.arrivals <= corner.arrivals }
+    }
+
     if point.arrivals <= corner.arrivals { continue }
     if best is some(other) {
       rise = rise_above(corner, other, point)
       if rise < 0 or (rise == 0 and point.arrivals <= other.arrivals) { continue }
+      prove every done in points[..at] { is_outdone(corner, point, done) } by {
+        outdoes_too(corner, point, other, done)
+      }
     }
 
     best = point
@@ -48,6 +154,8 @@ fn next_corner(points: [Point], corner: Point) -> Point? {
 
 // How far `point` is above the line through `from` and `to`, times the arrivals between those two.
 fn rise_above(from: Point, to: Point, point: Point) -> Int {
+  claim result == -headroom(from, to, point.arrivals, point.departures)
+
   (point.departures - from.departures) * (to.arrivals - from.arrivals)
     - (to.departures - from.departures) * (point.arrivals - from.arrivals)
 }
@@ -61,4 +169,35 @@ pub fn height(corners: [Point], arrivals: Int) -> Int {
   (from, to) = (corners[at - 1], corners[at])
   (from.departures * (to.arrivals - arrivals) + to.departures * (arrivals - from.arrivals))
     / (to.arrivals - from.arrivals)
+}
+
+spec fn has_tops(tops: [Point], points: [Point]) -> Bool {
+  every point in points {
+    any top in tops {
+      top.arrivals == point.arrivals and top.departures >= point.departures
+    }
+  }
+}
+
+proof fn outdoes_too(corner: Point, best: Point, other: Point, point: Point) {
+  require corner.arrivals < best.arrivals, corner.arrivals < other.arrivals
+  require not is_outdone(corner, other, best), is_outdone(corner, other, point)
+  claim is_outdone(corner, best, point)
+
+  prove headroom(corner, best, point.arrivals, point.departures)
+      * (other.arrivals - corner.arrivals)
+    == headroom(corner, other, point.arrivals, point.departures) * (best.arrivals - corner.arrivals)
+      - headroom(corner, other, best.arrivals, best.departures) * (point.arrivals - corner.arrivals)
+}
+
+proof fn next_falls(points: [Point], corner: Point, next: Point) {
+  require is_top_for(corner, points, corner.arrivals),
+    points.has(next),
+    is_next(points, corner, next)
+  claim next.departures < corner.departures and is_top_for(next, points, next.arrivals)
+}
+
+proof fn stays_over(points: [Point], tops: [Point], from: Point, to: Point) {
+  require has_tops(tops, points), is_next(tops, from, to)
+  claim is_over(from, to, points)
 }
