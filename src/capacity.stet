@@ -76,11 +76,15 @@ pub fn estimate(
   }
 }
 
-spec fn is_enough(covered: Int, total: Int, cover: Cover) -> Bool {
+pub spec fn is_enough(covered: Int, total: Int, cover: Cover) -> Bool {
   covered * 10_000 >= total * cover.units
 }
 
-pub fn allowed_above(total: Size, cover: Cover) -> Size { total * (10_000 - cover.units) / 10_000 }
+pub fn allowed_above(total: Size, cover: Cover) -> Size {
+  claim is_enough(total - result, total, cover) and not is_enough(total - result - 1, total, cover)
+
+  total * (10_000 - cover.units) / 10_000
+}
 
 // A smooth curve's height at each arrival count from `start`.
 type Candidate { start: Count, curve: List<F64> }

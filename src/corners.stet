@@ -36,7 +36,9 @@ pub fn find(points: [Point]) -> List<Point> {
 // hours above it. No line can be lower, since each of its corners is one of the hours.
 pub spec fn is_taut(corners: [Point], points: [Point]) -> Bool {
   corners.size > 0
-    and (every corner in corners { points.has(corner) })
+    and (every corner in corners {
+      any point in points { point == corner }
+    })
     and is_top_for(corners[0], points, 0)
     and is_last(corners[corners.size - 1], points)
     and falls(corners)
@@ -162,13 +164,71 @@ fn rise_above(from: Point, to: Point, point: Point) -> Int {
 
 // Returns the string's height, rounded down. It's level before the first corner, and 0 past the
 // last.
-pub fn height(corners: [Point], arrivals: Int) -> Int {
+pub fn height(corners: [Point], arrivals: Count) -> Int {
+  claim if corners.size > 0 and falls(corners) { is_row(corners, arrivals, result) }
+
   at = corners.find_where(corner => corner.arrivals >= arrivals) else return 0
   if at == 0 { return corners[0].departures }
 
   (from, to) = (corners[at - 1], corners[at])
   (from.departures * (to.arrivals - arrivals) + to.departures * (arrivals - from.arrivals))
     / (to.arrivals - from.arrivals)
+}
+
+// Whether `row` is the first corner's departures up to there, the line's exact height rounded down
+// between corners, and 0 past the last.
+pub spec fn is_row(corners: [Point], arrivals: Int, row: Int) -> Bool {
+  corners.size > 0
+    and (arrivals > corners[0].arrivals or row == corners[0].departures)
+    and (arrivals <= corners[corners.size - 1].arrivals or row == 0)
+    and every i in 1..corners.size {
+      if corners[i - 1].arrivals < arrivals <= corners[i].arrivals {
+        headroom(corners[i - 1], corners[i], arrivals, row) >= 0
+          and headroom(corners[i - 1], corners[i], arrivals, row + 1) < 0
+      }
+    }
+}
+
+// Returns the first corner that has at least these arrivals, so the stretch to it spans them.
+spec fn stretch_for(corners: [Point], arrivals: Int) -> Int {
+  corners.find_where(corner => corner.arrivals >= arrivals) else corners.size
+}
+
+pub proof fn row_in_range(corners: [Point], arrivals: Int, row: Int) {
+  require falls(corners), is_row(corners, arrivals, row)
+  claim 0 <= row <= corners[0].departures
+
+  spec at = stretch_for(corners, arrivals)
+  if 0 < at < corners.size {
+    prove corners[at].departures <= row <= corners[at - 1].departures
+  }
+}
+
+pub proof fn rows_fall(corners: [Point], arrivals: Int, row: Int, next_row: Int) {
+  require falls(corners), is_row(corners, arrivals, row), is_row(corners, arrivals + 1, next_row)
+  claim next_row <= row
+
+  row_in_range(corners, arrivals, row)
+  spec at = stretch_for(corners, arrivals + 1)
+  if 0 < at < corners.size {
+    prove headroom(corners[at - 1], corners[at], arrivals + 1, next_row) >= 0
+    if corners[at - 1].arrivals == arrivals {
+      prove row == corners[at - 1].departures
+    } else {
+      prove headroom(corners[at - 1], corners[at], arrivals, row + 1) < 0
+    }
+  }
+}
+
+pub proof fn row_covers(corners: [Point], points: [Point], point: Point, row: Int) {
+  require is_taut(corners, points), points.has(point), is_row(corners, point.arrivals, row)
+  claim point.departures <= row
+
+  spec at = stretch_for(corners, point.arrivals)
+  if 0 < at < corners.size {
+    prove headroom(corners[at - 1], corners[at], point.arrivals, point.departures) >= 0
+    prove headroom(corners[at - 1], corners[at], point.arrivals, row + 1) < 0
+  }
 }
 
 spec fn has_tops(tops: [Point], points: [Point]) -> Bool {

@@ -15,29 +15,146 @@ pub type Frontier {
   pub readonly corners: List<Size>,
   pub readonly limits: Limits,
 }
+  claim every row in @departures { row >= 0 }
+  // It never increases.
+  claim every i in 1..@departures.size { @departures[i] <= @departures[i - 1] }
 
 pub fn find(hours: [Hour], cover: Cover) -> Frontier {
   require hours.size > 0
 
+  // The rows run from the fewest arrivals in the input to the most.
+  claim every hour in hours {
+    0 <= hour.arrivals - result.fewest_arrivals < result.departures.size
+  }
+
+  claim (any hour in hours { hour.arrivals == result.fewest_arrivals }) and any hour in hours {
+    hour.arrivals == result.fewest_arrivals + result.departures.size - 1
+  }
+
+  // Each corner is a real hour, and the first in the input that has its counts.
+  claim every position in result.corners {
+    position < hours.size and every earlier in hours[..position] {
+      earlier.arrivals != hours[position].arrivals
+        or earlier.departures != hours[position].departures
+    }
+  }
+
+  spec kept_hours =
+    leads.kept(hours.map(hour => hour.point()), capacity.allowed_above(hours.size, cover))
+
+  // The corners are those of the kept hours, and each row follows the line through them.
+  claim corners.is_taut(line_of(hours, result.corners), kept_hours)
+  claim every at, row in result.departures {
+    corners.is_row(line_of(hours, result.corners), result.fewest_arrivals + at, row)
+  }
+
+  claim are_limits(result.limits, kept_hours)
+
+  // No kept hour is above it, so it meets the cover.
+  claim every point in kept_hours { not result.is_exceeded(point.arrivals, point.departures) }
+
+  claim capacity.is_enough(
+    hours.size - hours.count(hour => result.is_exceeded(hour.arrivals, hour.departures)),
+    hours.size,
+    cover,
+  )
+
+  // A planner is never promised more departures than were ever flown.
+  claim every row in result.departures {
+    any hour in hours { hour.departures >= row }
+  }
+
   points = hours.map(hour => hour.point())
-  kept = leads.kept(points, capacity.allowed_above(hours.size, cover))
+  allowed = capacity.allowed_above(hours.size, cover)
+  kept = leads.kept(points, allowed)
   line = corners.find(kept)
   (fewest, most) = capacity.arrival_range(hours)
-  Frontier {
+  departures = rows_under(line, fewest, most)
+  positions: List<Size> =
+    line.map(corner => points.find(corner) else panic("a corner is a real hour"))
+  prove line_of(hours, positions) == line
+  prove kept == kept_hours
+  frontier = Frontier {
     fewest_arrivals: fewest,
-    departures: List.filled_by(most - fewest + 1, at => corners.height(line, fewest + at)),
-    corners: line.map(corner => points.find(corner) else panic("a corner is a real hour")),
+    departures,
+    corners: positions,
     limits: limits_of(kept),
   }
+
+  prove every point in kept { not frontier.is_exceeded(point.arrivals, point.departures) } by {
+    prove points.has(point)
+    prove fewest <= point.arrivals <= most
+    corners.row_covers(line, kept, point, frontier.departures[point.arrivals - fewest])
+  }
+
+  proof leads.few_are_left_out(
+    points,
+    allowed,
+    point => frontier.is_exceeded(point.arrivals, point.departures),
+  )
+  frontier
+}
+
+spec fn line_of(hours: [Hour], positions: [Size]) -> [Point] {
+  require every position in positions { position < hours.size }
+  claim result.size == positions.size
+
+  positions.map(at => Point { arrivals: hours[at].arrivals, departures: hours[at].departures })
+}
+
+// Whether these counts are above the table, or have no row in it.
+spec fn Frontier.is_exceeded(self, arrivals: Int, departures: Int) -> Bool {
+  at = arrivals - @fewest_arrivals
+  not (0 <= at < @departures.size and departures <= @departures[at])
+}
+
+fn rows_under(line: [Point], fewest: Count, most: Count) -> List<Int> {
+  require fewest <= most
+  proved require line.size > 0 and corners.falls(line)
+  claim result.size == most - fewest + 1
+  claim every at, row in result { corners.is_row(line, fewest + at, row) }
+  claim every row in result { 0 <= row <= line[0].departures }
+  claim every i in 1..result.size { result[i] <= result[i - 1] }
+
+  rows = List.filled_by(most - fewest + 1, at => corners.height(line, fewest + at))
+  prove every at, row in rows { 0 <= row <= line[0].departures } by {
+    corners.row_in_range(line, fewest + at, row)
+  }
+
+  prove every i in 1..rows.size { rows[i] <= rows[i - 1] } by {
+    corners.rows_fall(line, fewest + i - 1, rows[i - 1], rows[i])
+  }
+
+  rows
 }
 
 fn limits_of(kept: [Point]) -> Limits {
+  claim if kept.size > 0 { are_limits(result, kept) }
+
   var limits = Limits { arrivals: 0, departures: 0, together: 0 }
-  for point in kept {
+  for at, point in kept {
+    invariant if at == 0 {
+      limits == Limits { arrivals: 0, departures: 0, together: 0 }
+    } else {
+      are_limits(limits, kept[..at])
+    }
+
     limits.arrivals = max(limits.arrivals, point.arrivals)
     limits.departures = max(limits.departures, point.departures)
     limits.together = max(limits.together, point.together())
   }
 
   limits
+}
+
+// Whether no hour goes beyond any of the limits, and some hour reaches each.
+spec fn are_limits(limits: Limits, points: [Point]) -> Bool {
+  (every point in points {
+    point.arrivals <= limits.arrivals
+      and point.departures <= limits.departures
+      and point.arrivals + point.departures <= limits.together
+  })
+    and (any point in points { point.arrivals == limits.arrivals })
+    and (any point in points { point.departures == limits.departures })
+    and any point in points { point.arrivals + point.departures == limits.together }
 }

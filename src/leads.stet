@@ -8,11 +8,26 @@ import ./hours { Count, Point, max_count }
 // Returns the hours that are left once the first `allowed` in rank are set aside.
 pub fn kept(points: [Point], allowed: Size) -> List<Point> {
   require allowed < points.size
+  claim result == ranked(points, allowed)[allowed..]
+  claim result.size == points.size - allowed
+  claim every point in result { points.has(point) }
 
   copy ranked(points, allowed)[allowed..]
 }
 
-pub fn ranked(points: [Point], allowed: Size) -> List<Point> {
+// What's true of no kept hour is true of at most `allowed` hours.
+pub proof fn few_are_left_out(points: [Point], allowed: Size, test: fn(Point) -> Bool) {
+  require allowed < points.size
+  require every point in kept(points, allowed) { not test(point) }
+  claim points.count(test) <= allowed
+
+  spec all = ranked(points, allowed)
+  prove all.count(test) == points.count(test)
+  prove all[allowed..].count(test) == 0
+  prove all.count(test) == all[..allowed].count(test) + all[allowed..].count(test)
+}
+
+fn ranked(points: [Point], allowed: Size) -> List<Point> {
   require allowed < points.size
   claim is_permutation(result, points)
 
@@ -51,7 +66,7 @@ spec fn lead_from(points: [Point], allowed: Int, point: Point, taken: Int) -> In
 }
 
 // How many hours have at least these counts.
-pub spec fn reaching(points: [Point], arrivals: Int, departures: Int) -> Int {
+spec fn reaching(points: [Point], arrivals: Int, departures: Int) -> Int {
   points.count(point => point.arrivals >= arrivals and point.departures >= departures)
 }
 

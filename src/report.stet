@@ -37,6 +37,22 @@ pub fn render(hours: [Hour], capacity: Capacity) -> Text {
 
 // `hours` are the ones that `frontier` was found from.
 pub fn render_frontier(hours: [Hour], frontier: Frontier) -> Text {
+  // What's laid out is that table, its corners, and all of the hours that were found above it.
+  claim row_table called and corner_table called and exceedance_table called
+  claim before row_table(fewest, rows) {
+    fewest == frontier.fewest_arrivals and rows == frontier.departures
+  }
+
+  claim before corner_table(listed, shown) { listed == hours and shown == frontier.corners }
+  claim before exceedance_table(listed, exceeding, _) {
+    last exceedances.find(checked, fewest, rows) returned found
+      and fewest == frontier.fewest_arrivals
+      and rows == frontier.departures
+      and checked == hours
+      and listed == hours
+      and exceeding == found
+  }
+
   above = exceedances.find(hours, frontier.fewest_arrivals, frontier.departures)
   limits = frontier.limits
   sections = [
