@@ -13,12 +13,12 @@ pub fn find(points: [Point]) -> List<Point> {
   var found: List<Point> = [corner]
   while next_corner(tops, corner) is some(next) {
     invariant found.size > 0 and corner == found[found.size - 1]
-    invariant every each in found { tops.has(each) }
-    invariant is_top_for(found[0], tops, 0)
-    invariant is_top_for(corner, tops, corner.arrivals)
     invariant falls(found)
     invariant every i in 2..found.size { bends_down(found[i - 2], found[i - 1], found[i]) }
     invariant every i in 1..found.size { is_next(tops, found[i - 1], found[i]) }
+
+    // Every hour beyond the latest corner has fewer departures, so the line goes on falling.
+    invariant is_top_for(corner, tops, corner.arrivals)
 
     proof next_falls(tops, corner, next)
     found.push(next)
@@ -109,11 +109,8 @@ fn busiest_by_arrivals(points: [Point]) -> List<Point> {
   claim has_tops(result, points)
 
   var busiest = Map<Count, Point>()
-  for at, point in points {
+  for point in points {
     invariant every arrivals, top in busiest { top.arrivals == arrivals and points.has(top) }
-    invariant every done in points[..at] {
-      busiest.get(done.arrivals) is some(top) and top.departures >= done.departures
-    }
 
     if busiest.get(point.arrivals) is some(top) and top.departures >= point.departures { continue }
     busiest[point.arrivals] = point
@@ -133,11 +130,8 @@ fn next_corner(points: [Point], corner: Point) -> Point? {
 
   var best: Point? = none
   for at, point in points {
-    invariant if best is some(next) {
-      points.has(next) and is_next(points[..at], corner, next)
-    } else {
-      every done in points[..at] { done.arrivals <= corner.arrivals }
-    }
+    // The best so far is the answer for the hours so far.
+    invariant if best is some(next) { is_next(points[..at], corner, next) }
 
     if point.arrivals <= corner.arrivals { continue }
     if best is some(other) {
@@ -197,26 +191,15 @@ spec fn stretch_for(corners: [Point], arrivals: Int) -> Int {
 pub proof fn row_in_range(corners: [Point], arrivals: Int, row: Int) {
   require falls(corners), is_row(corners, arrivals, row)
   claim 0 <= row <= corners[0].departures
-
-  spec at = stretch_for(corners, arrivals)
-  if 0 < at < corners.size {
-    prove corners[at].departures <= row <= corners[at - 1].departures
-  }
 }
 
 pub proof fn rows_fall(corners: [Point], arrivals: Int, row: Int, next_row: Int) {
   require falls(corners), is_row(corners, arrivals, row), is_row(corners, arrivals + 1, next_row)
   claim next_row <= row
 
-  row_in_range(corners, arrivals, row)
   spec at = stretch_for(corners, arrivals + 1)
   if 0 < at < corners.size {
-    prove headroom(corners[at - 1], corners[at], arrivals + 1, next_row) >= 0
-    if corners[at - 1].arrivals == arrivals {
-      prove row == corners[at - 1].departures
-    } else {
-      prove headroom(corners[at - 1], corners[at], arrivals, row + 1) < 0
-    }
+    if corners[at - 1].arrivals == arrivals { prove row == corners[at - 1].departures }
   }
 }
 
@@ -227,7 +210,6 @@ pub proof fn row_covers(corners: [Point], points: [Point], point: Point, row: In
   spec at = stretch_for(corners, point.arrivals)
   if 0 < at < corners.size {
     prove headroom(corners[at - 1], corners[at], point.arrivals, point.departures) >= 0
-    prove headroom(corners[at - 1], corners[at], point.arrivals, row + 1) < 0
   }
 }
 

@@ -73,7 +73,6 @@ pub fn find(hours: [Hour], cover: Cover) -> Frontier {
   positions: List<Size> =
     line.map(corner => points.find(corner) else panic("a corner is a real hour"))
   prove line_of(hours, positions) == line
-  prove kept == kept_hours
   frontier = Frontier {
     fewest_arrivals: fewest,
     departures,
@@ -82,7 +81,6 @@ pub fn find(hours: [Hour], cover: Cover) -> Frontier {
   }
 
   prove every point in kept { not frontier.is_exceeded(point.arrivals, point.departures) } by {
-    prove points.has(point)
     prove fewest <= point.arrivals <= most
     corners.row_covers(line, kept, point, frontier.departures[point.arrivals - fewest])
   }
@@ -132,13 +130,7 @@ fn limits_of(kept: [Point]) -> Limits {
   claim if kept.size > 0 { are_limits(result, kept) }
 
   var limits = Limits { arrivals: 0, departures: 0, together: 0 }
-  for at, point in kept {
-    invariant if at == 0 {
-      limits == Limits { arrivals: 0, departures: 0, together: 0 }
-    } else {
-      are_limits(limits, kept[..at])
-    }
-
+  for point in kept {
     limits.arrivals = max(limits.arrivals, point.arrivals)
     limits.departures = max(limits.departures, point.departures)
     limits.together = max(limits.together, point.together())

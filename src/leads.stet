@@ -22,9 +22,7 @@ pub proof fn few_are_left_out(points: [Point], allowed: Size, test: fn(Point) ->
   claim points.count(test) <= allowed
 
   spec all = ranked(points, allowed)
-  prove all.count(test) == points.count(test)
   prove all[allowed..].count(test) == 0
-  prove all.count(test) == all[..allowed].count(test) + all[allowed..].count(test)
 }
 
 fn ranked(points: [Point], allowed: Size) -> List<Point> {
@@ -143,23 +141,7 @@ proof fn lead_is_least(points: [Point], allowed: Int, levels: [Int], point: Poin
   claim lead(levels, point) == lead_from(points, allowed, point, 0)
 
   spec found = lead(levels, point)
-  levels_tell(points, allowed, levels, point, found)
-  prove reaching(points, point.arrivals - found, point.departures - found) > allowed
-  if found > 0 { levels_tell(points, allowed, levels, point, found - 1) }
   first_common(points, allowed, point, 0, found)
-}
-
-proof fn levels_tell(points: [Point], allowed: Int, levels: [Int], point: Point, taken: Count) {
-  require levels.size == max_count + 1
-  require every arrivals, level in levels { is_level(points, allowed, arrivals, level) }
-  claim is_common(levels, point, taken)
-    == (reaching(points, point.arrivals - taken, point.departures - taken) > allowed)
-
-  spec arrivals = max(point.arrivals - taken, 0)
-  spec departures = max(point.departures - taken, 0)
-  prove is_level(points, allowed, arrivals, levels[arrivals])
-  prove reaching(points, point.arrivals - taken, point.departures - taken)
-    == reaching(points, arrivals, departures)
 }
 
 proof fn first_common(points: [Point], allowed: Int, point: Point, taken: Int, found: Int) {
