@@ -3,6 +3,8 @@
 // Two counts are *common* if more than the allowed number of hours have at least that many arrivals
 // and at least that many departures. An hour's *lead* is the least that has to be taken from both
 // of its counts to make them common.
+part proofs/leads
+
 import ./hours { Count, Point, max_count }
 
 // Returns the hours that are left once the first `allowed` in rank are set aside.
@@ -13,16 +15,6 @@ pub fn kept(points: [Point], allowed: Size) -> List<Point> {
   claim every point in result { points.has(point) }
 
   copy ranked(points, allowed)[allowed..]
-}
-
-// What's true of no kept hour is true of at most `allowed` hours.
-pub proof fn few_are_left_out(points: [Point], allowed: Size, test: fn(Point) -> Bool) {
-  require allowed < points.size
-  require every point in kept(points, allowed) { not test(point) }
-  claim points.count(test) <= allowed
-
-  spec all = ranked(points, allowed)
-  prove all[allowed..].count(test) == 0
 }
 
 fn ranked(points: [Point], allowed: Size) -> List<Point> {
@@ -132,25 +124,4 @@ fn lead(levels: [Int], point: Point) -> Int {
 // Every hour reaches zero, so a count that's taken below zero is as common as zero is.
 fn is_common(levels: [Int], point: Point, taken: Count) -> Bool {
   max(point.departures - taken, 0) <= levels[max(point.arrivals - taken, 0)]
-}
-
-// Counts that are common stay so as more is taken, so the binary search finds the least.
-proof fn lead_is_least(points: [Point], allowed: Int, levels: [Int], point: Point) {
-  require 0 <= allowed < points.size, levels.size == max_count + 1
-  require every arrivals, level in levels { is_level(points, allowed, arrivals, level) }
-  claim lead(levels, point) == lead_from(points, allowed, point, 0)
-
-  spec found = lead(levels, point)
-  first_common(points, allowed, point, 0, found)
-}
-
-proof fn first_common(points: [Point], allowed: Int, point: Point, taken: Int, found: Int) {
-  require 0 <= taken <= found <= max_count
-  require reaching(points, point.arrivals - found, point.departures - found) > allowed
-  require found == 0
-    or reaching(points, point.arrivals - found + 1, point.departures - found + 1) <= allowed
-  claim lead_from(points, allowed, point, taken) == found
-  decreases found - taken
-
-  if taken < found { first_common(points, allowed, point, taken + 1, found) }
 }
