@@ -1,6 +1,6 @@
 # Runway capacity curve fitter
 
-Reads an airport's hourly arrival and departure counts, and prints the most departures that go with each number of arrivals. Then it lists the hours that went above that envelope, and by how much.
+Reads an airport's hourly arrival and departure counts, and prints the most departures that go with each number of arrivals. Then it lists the hours that went above that envelope, and by how much. With `--frontier`, it prints a table that follows what was really flown in place of the envelope.
 
 ## Running it
 
@@ -29,7 +29,7 @@ The input is a CSV file, or standard input, with a header and a row for each hou
 
 An hour is one line. If a quoted cell runs past the end of its line, as it does when `"` is used as a ditto mark, the file is refused, with the line on which that row begins. A name that really spans lines is refused too. A heading may span lines.
 
-`--cover` is the percentage of hours that have to be on or below the envelope. It's 99 by default, so up to 87 hours of a year may be above it, and none of a file with fewer than 100 hours.
+`--cover` is the percentage of hours that have to be on or below the table. It's 99 by default, so up to 87 hours of a year may be above it, and none of a file with fewer than 100 hours.
 
 A count that may have been mistyped gets a warning on standard error:
 
@@ -37,16 +37,53 @@ A count that may have been mistyped gets a warning on standard error:
 
 Arrivals and departures are taken separately. The highest tenth of the hours, rounded up, is set aside, and the highest count that's left is the *usual peak*. A file of one hour has none. A count is doubtful if it's more than twice its usual peak plus 10. Each doubtful count gets one line, whatever the cover, in the order of the input, with an hour's arrivals before its departures. Warnings change neither the report nor the exit code, even if they can't be written, and a run that's refused for its input or options has none. **A milder slip, or slips in more than a tenth of the hours, can pass unseen.**
 
-It exits with 0 when it has printed a report, 1 for bad input, 2 for a bad option or a file that can't be read, 3 if the output couldn't be written, and 4 if the fit didn't converge. A closed pipe ends it with 141.
+It exits with 0 when it has printed a report, 1 for bad input, 2 for a bad option or a file that can't be read, 3 if the output couldn't be written, and 4 if the envelope's fit didn't converge. A closed pipe ends it with 141.
 
-## How it fits
+## The frontier
+
+    tmp/main examples/morning.csv --cover 90 --frontier
+
+```
+Capacity frontier
+arrivals  departures
+       2          20
+       3          18
+       4          16
+       5          14
+       6          12
+       7          11
+
+Corners
+line  arrivals  departures  hour
+   3         2          20  06:00
+   9         7          11  12:00
+
+Hours above the frontier
+line  arrivals  departures  frontier  excess  hour
+   6         5          19        14       5  09:00
+
+1 of 10 hours went above the frontier.
+Most in an hour: arrivals 7, departures 20, together 22.
+```
+
+**Use the frontier** if the airport holds its departures level as arrivals grow and then loses them fast, which the envelope can't follow, or if you want a table whose corners are hours that you can look up. **Use the envelope** if departures fall fastest at few arrivals and then level off, or if you need second differences that are never negative.
+
+As many hours as the cover allows are set aside, beginning with those that lead the others most. The rest are *kept*. The frontier is a taut string over the kept hours, from the one with the most departures to the one with the most arrivals, rounded down. Its ends and bends are the *corners*. It's level before the first corner, and 0 past the last. An hour that was set aside is only listed if it's above its row. The last line has the three limits that an airport declares, each the greatest among the kept hours. NOTES.md has the exact rules. The input, the warnings and the exit codes are as above, except that there's no fit to fail.
+
+**The frontier overstates an airport whose capacity sags between two corners.** The string runs straight across the sag. At a simulated airport whose capacity is steep and then level, it gives 50 departures with 20 arrivals, where the runways handle 30.
+
+**A row past the last corner doesn't promise its arrivals.** Its 0 doesn't say that so many arrivals can land if nothing departs. No kept hour had that many, and the row is only there so that every hour has one.
+
+A mistyped count that the cover can't leave out is kept like any other, and can become a corner, so check each warning here too. And since each cover ranks the hours afresh, a lower one can raise some rows.
+
+## How the envelope is fitted
 1. Newton iteration finds a smooth, convex and decreasing curve that's as low as it can be, given a penalty for each departure above it. Quiet hours don't drag it down, and it isn't stretched to reach a stray arrival count, one that's rare and far from the others.
 2. The curve becomes a table of whole movements: the highest one under the rounded curve that never increases and has no negative second difference. It's extended to any stray counts.
 3. The table moves up or down to the lowest level that covers enough hours.
 
 A few odd hours can bend that curve or tilt its table. So if there are any, these steps are tried again without the freak hours, with the curve ending before a wide gap in the arrival counts, and with it reaching busy stray hours. The lowest table is kept. NOTES.md has the exact rules.
 
-**Read the report's last line.** Such a table can only fall in whole steps that never grow, so it can't follow a slope such as half a departure per arrival, and may then overstate capacity by ten departures or so at its ends. Nor can a convex curve follow an airport whose capacity is level at first and then drops, which that line does not measure.
+**Read the report's last line.** Such a table can only fall in whole steps that never grow, so it can't follow a slope such as half a departure per arrival, and may then overstate capacity by ten departures or so at its ends. Nor can a convex curve follow an airport whose capacity is level at first and then drops, which that line does not measure. Use `--frontier` for such an airport.
 
 **A row with few hours or none may be above anything that was flown.** It follows the curve or its extension, and isn't marked. Rows for stray counts with few arrivals can be far above.
 
@@ -54,17 +91,30 @@ A few odd hours can bend that curve or tilt its table. So if there are any, thes
 
 ## What's proved
 These hold for any hours and any cover, on every run that ends with a table. They're about the table and the list as numbers, before they're laid out as text.
-- The table never increases, its second differences are never negative, and no row is negative.
+
+Of the envelope and the frontier alike:
+- The table never increases, and no row is negative.
 - It runs from the fewest arrivals in the input to the most, so every hour has a row.
 - An hour is listed exactly when its departures exceed its row, once, in the order of the input, and with the right excess.
-- The table covers the share of hours that was asked for, and wouldn't if it were one departure lower. So some hour reaches it, and with `--cover 100` none is above it.
+- The table covers the share of hours that was asked for, so with `--cover 100` none is above it.
+
+Of the envelope:
+- Its second differences are never negative.
+- It wouldn't cover that share if it were one departure lower, so some hour reaches it.
 - Given a curve's rounded heights, step 2 makes a table that's nowhere above them, and no other such table has a higher row. Extending it changes none of those rows. Step 3 moves every row by the same amount, stopping at zero, so the printed table may well be above the curve. That the steps are put together this way, on the fitted curves, and that the lowest table is kept, is only tested.
 
-None of this stops a single row from being too high. How closely the table hugs the hours is only tested.
+None of this stops a single row of the envelope from being too high. How closely it hugs the hours is only tested.
+
+Of the frontier:
+- The hours are ranked by their leads as NOTES.md says, and just as many are set aside as the cover allows.
+- Each corner has a kept hour's counts, and is the first hour in the input that has them. The first and last corners are as NOTES.md says, the line bends downward at each of the others, and no kept hour is above it.
+- Each row is the first corner's departures up to there, the line's exact height rounded down between corners, and 0 past the last. So no row up to the last corner is above the line, and no kept hour is above its row.
+- No row has more departures than some hour really had.
+- The three limits are the greatest among the kept hours.
 
 Of reading and printing, this much is proved.
 - Every row that the CSV library finds after the header becomes an hour, in order, or else the run stops. Its counts are the numbers in the cells that were read for it, and no number up to 9,999 is refused. None of its cells holds a line break. Finding the rows and the right cells is only tested.
-- The command fits the hours that it read, with the cover that was asked for, and makes the report from that table and the whole list of hours above it. Apart from `--help`, it prints nothing else on standard output, and exits with 0 only once it has printed the whole report.
+- The command makes the kind of table that was asked for, from the hours that it read and with the cover that was asked for. It makes the report from that table, a frontier's corners, and the whole list of hours above it. Apart from `--help`, it prints nothing else on standard output, and exits with 0 only once it has printed the whole report.
 - If a write to standard output fails, whether of the report or of the help, it exits with 3. A closed pipe ends it before that.
 
 Of the warnings, this much is proved.
@@ -76,14 +126,16 @@ Of the warnings, this much is proved.
 - The wording and line numbers of the warnings, against a slow model on generated hours, and on up to a century of them. That a good run writes nothing else on standard error, and that the report and the exit code are the same if that's full or closed.
 - Splitting the CSV into rows and cells, the header, blank lines and spaces, line numbers and names. Generated files mix the layouts and the other columns, and have a bad row at any place.
 - That every line after the header that isn't blank is one hour, or else the run stops, on generated logs with ditto marks and other stray quotes.
-- The report's text, including its last two lines. The tests read the printed report back, and check the table's rules, the list and the summary on generated hours. They check the table and the list for up to a century of hours.
+- The frontier's report as text, including its corners' lines and names and its last two lines, against a slow model on generated hours. Its rows, corners and list are also checked on a million hours.
+- That the frontier follows a simulated airport whose capacity is level and then steep, and overstates none whose capacity doesn't sag by more than half a departure. That a few impossibly busy hours in a year don't become corners.
+- The envelope's report as text, including its last two lines. The tests read the printed report back, and check the table's rules, the list and the summary on generated hours. They check the table and the list for up to a century of hours.
 - That the smooth curve is convex and decreasing, and is close to the true capacity of simulated airports whose capacity is convex.
-- How closely the table's shape hugs the busiest hours, on a simulated year at each of nine airports. Their capacities are level, straight, curved, falling by fractions, or level and then steep. No row is more than three departures below the true capacity, and on average a row is at most one above the best table with a single corner that a plain search finds.
-- That a level or straight limit, which the hours keep reaching at every arrival count, comes out as exactly that table.
-- Which counts are stray and which hours are freaks, and that they leave the other rows alone. In those years, at the default cover, one or ten quiet hours with stray counts move no row, and five impossibly busy ones move none by more than two.
+- How closely the envelope's shape hugs the busiest hours, on a simulated year at each of nine airports. Their capacities are level, straight, curved, falling by fractions, or level and then steep. No row is more than three departures below the true capacity, and on average a row is at most one above the best table with a single corner that a plain search finds.
+- That a level or straight limit, which the hours keep reaching at every arrival count, comes out as exactly that envelope.
+- Which counts are stray and which hours are freaks, and that they leave the envelope's other rows alone. In those years, at the default cover, one or ten quiet hours with stray counts move no row, and five impossibly busy ones move none by more than two.
 - That the same goes for shorter files, on generated cases. With up to three hours of 400 departures or more, which the cover can leave out, the mean row is at most 1.5 above the table that covers all of the others. Quiet hours at two far-off arrival counts, up to a tenth of the file, raise it by 1.5 at most.
-- That the order of the rows doesn't change the table, and the messages and exit codes for errors.
+- That the order of the rows doesn't change either table or the corners' counts, and the messages and exit codes for errors.
 
 ## What's checked on each run
-- That the fit converges. If it doesn't, no table is printed. No input is known to cause that, so the test of exit code 4 allows the fit only one step.
+- That the envelope's fit converges. If it doesn't, no table is printed. No input is known to cause that, so the test of exit code 4 allows the fit only one step.
 - Overflow and indexes. It isn't proved that a run never panics, or that it ends.

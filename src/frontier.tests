@@ -36,6 +36,12 @@ test "a capacity that sags between two corners is overstated" {
   expect find(Airport.steep_then_level.year(), 99).departures[20] == 50  // Really 30.
 }
 
+// README.md warns of this too.
+test "a lower cover can raise a row" {
+  hours = hours_of([(9, 21), (24, 5), (16, 25)])
+  expect find(hours, 66).departures[20 - 9] == 0 and find(hours, 33).departures[20 - 9] == 5
+}
+
 test "impossibly busy hours that the cover can leave out set no corner and no limit" {
   year = each(Airport.all).year()
   freaks = hours_of([(0, 9999), (25, 400), (50, 90), (100, 200), (9999, 20), (9999, 0)])
