@@ -1,7 +1,7 @@
 # Notes
 
 ## Open questions
-None.
+- **Should `--from-zero` give a falling envelope level rows, at the cost of rule 2?** The ticket says that an added row repeats the first row. But SPEC.md says that second differences are never negative, and 20, 20 in front of 20, 17 makes one of -3. The ticket doesn't lift that rule, so it's kept: the added rows carry on the envelope's first step, as in 26, 23, 20, 17. Those are the lowest rows that the rule allows, but they can be far above anything that was flown. A level envelope and every frontier repeat the first row, as the ticket asks. If level rows matter more, SPEC.md and rule 2 need an exception for the added rows.
 
 ## Rules that must always hold
 "The table" is whichever one is printed: the envelope, or with `--frontier` the frontier.
@@ -18,6 +18,8 @@ None.
 10. A warning never changes the table or the list of hours above it.
 11. The frontier promises no more than was flown: every corner is a real hour, and no row up to the last corner is above the line through them.
 12. No kept hour is above the frontier.
+13. With `--from-zero`, the table has exactly one row for each arrival count from 0 to the most in the input.
+14. `--from-zero` changes no row that's printed without it, and the same hours are listed, with the same excess.
 
 ## Other rules
 ### The envelope
@@ -44,7 +46,9 @@ None.
 ### Both
 - The cover is 99 by default.
 - Every row is an hour of its own, even if its name repeats, as it does when the clocks go back.
-- The table runs from the fewest arrivals in the input to the most, with every count between. It doesn't guess beyond them.
+- The table runs from the fewest arrivals in the input, or from 0 with `--from-zero`, to the most, with every count between.
+- A row that `--from-zero` adds repeats the first row's departures, unless the table is an envelope that falls. Then each is higher than the next by the envelope's first step, to keep rule 2.
+- An added row isn't marked, is never a corner, and doesn't count toward the difference from the smooth curve.
 - A count above 9,999 is refused. SPEC.md gives no limit, but the table needs a row for each arrival count.
 - Column names are matched in any case and order. A second `arrivals` or `departures` is refused, but other headings may repeat or be blank. Lines that are empty or hold only spaces are ignored, and so are spaces around a count or a name, quoted or not. That includes no-break and other Unicode spaces, except outside a cell's quotes. A blank count is refused, even if its whole row is commas.
 - A CR by itself in a row's quoted cell counts as a line break, since some programs end lines that way. A row that runs past its line is refused for that, whatever else is wrong with it. A quote that opens on a row's first line and never closes is reported as not closed.
