@@ -181,6 +181,14 @@ fn whole(height: F64) -> Size {
   height.round().to_int() else panic("a curve that has converged is finite")
 }
 
+// Adds a row for each arrival count below the first. Level rows in front of a table that falls
+// would make a negative second difference, so they carry on its first step, which is 0 if it's
+// level.
+pub fn Capacity.from_zero(self) -> Capacity {
+  most = @envelope.fewest_arrivals + @envelope.departures.size - 1
+  Capacity { ..self, envelope: @envelope.extended(0, most) }
+}
+
 // Returns the most that the table differs from the smooth curve, anywhere along that curve.
 pub fn Capacity.largest_gap(self) -> F64 {
   var largest = 0.0

@@ -277,3 +277,17 @@ test "one hour is its own table" {
 
 expect allowed_above(8760, 99) == 87 and allowed_above(8760, 100) == 0
 expect allowed_above(99, 99) == 0 and allowed_above(100, 99) == 1
+
+test "from zero, a level table stays level, and one that falls carries on its first step" {
+  (rows, expected) = each<(List<Size>, List<Int>)>(
+    ([7], [7, 7, 7]),
+    ([7, 7], [7, 7, 7, 7]),
+    ([10, 7, 6], [16, 13, 10, 7, 6]),
+  )
+
+  fitted = Capacity { envelope: Envelope.under(2, rows), curve_start: 2, curve: [7.5] }
+  padded = fitted.from_zero()
+  expect padded.envelope.fewest_arrivals == 0 and padded.envelope.departures == expected
+  expect padded.largest_gap() == fitted.largest_gap()
+  expect padded.from_zero().envelope == padded.envelope
+}

@@ -93,6 +93,12 @@ pub fn find(hours: [Hour], cover: Cover) -> Frontier {
   frontier
 }
 
+// Adds a row for each arrival count below the first. Each repeats the first row.
+pub fn Frontier.from_zero(self) -> Frontier {
+  added = List.filled(@fewest_arrivals, @departures[0])
+  Frontier { ..self, fewest_arrivals: 0, departures: added + @departures }
+}
+
 spec fn line_of(hours: [Hour], positions: [Size]) -> [Point] {
   require every position in positions { position < hours.size }
   claim result.size == positions.size

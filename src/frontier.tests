@@ -18,6 +18,14 @@ test "one hour is its own frontier" {
   expect frontier.corners == [0]
 }
 
+test "from zero, the first row is repeated, and the corners and limits stay" {
+  frontier = find(hours_of([(2, 9), (4, 4)]), 100)
+  padded = frontier.from_zero()
+  expect padded.fewest_arrivals == 0 and padded.departures == [9, 9, 9, 6, 4]
+  expect padded.corners == frontier.corners and padded.limits == frontier.limits
+  expect padded.from_zero() == padded
+}
+
 test "a capacity that's level and then steep is followed" {
   // It's really 50, 50, 50, 50, 30, 10, where the envelope has 54, 49, 49, 49, 49, 49.
   rows = find(Airport.level_then_steep.year(), 99).departures
