@@ -1,4 +1,4 @@
-// runway [FILE] [--cover PERCENT] [--frontier]
+// runway [FILE] [--cover PERCENT] [--frontier] [--from-zero]
 import cli
 import io
 import system
@@ -14,6 +14,7 @@ data Options {
   file: cli.FileOrDash?,  // CSV with the columns arrivals and departures, or else standard input
   cover: Cover = 99,      // the percentage of hours that the envelope has to cover
   frontier: Bool,         // print a frontier that follows what was flown, in place of the envelope
+  from_zero: Bool,        // start the table at 0 arrivals
 }
 
 Options is cli.Cli { file as "FILE", cover as "--cover PERCENT" }
@@ -37,15 +38,22 @@ fn run(max_steps: Size) -> u8 {
       }
   }
 
-  // The report is made from that table and the same hours.
+  // The report is made from the same hours and that table, which is extended only if that was
+  // asked for.
   claim before report.render(listed, shown) {
     last capacity.estimate(fitted, _, _) returned found
       and listed == fitted
-      and identical(shown, found)
+      and any cli.read<Options>(_, _, _, _, _) returned chosen {
+        identical(shown, if chosen.from_zero { found.from_zero() } else { found })
+      }
   }
 
   claim before report.render_frontier(listed, shown) {
-    last frontier.find(followed, _) returned found and listed == followed and shown == found
+    last frontier.find(followed, _) returned found
+      and listed == followed
+      and any cli.read<Options>(_, _, _, _, _) returned chosen {
+        shown == if chosen.from_zero { found.from_zero() } else { found }
+      }
   }
 
   // Apart from --help, it prints nothing without a report, and exits with 0 only after all of one.
@@ -85,14 +93,17 @@ fn run(max_steps: Size) -> u8 {
   // The warnings come first, so that they aren't lost when a closed pipe ends the report.
   warn(counted)
   if options.frontier {
-    return print(report.render_frontier(counted, frontier.find(counted, options.cover)))
+    found = frontier.find(counted, options.cover)
+    shown = if options.from_zero { found.from_zero() } else { found }
+    return print(report.render_frontier(counted, shown))
   }
 
   estimate = capacity.estimate(counted, options.cover, max_steps) catch newton.NoConvergence {} {
     return report_error(4, "the fit didn't converge")
   }
 
-  print(report.render(counted, estimate))
+  shown = if options.from_zero { estimate.from_zero() } else { estimate }
+  print(report.render(counted, shown))
 }
 
 spec fn wants_help() -> Bool { cli.read<Options> failed cli.Error { reason: :help, .. } }

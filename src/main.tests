@@ -150,6 +150,7 @@ test "--help and -h print the usage" with scenarios {
       FILE             CSV with the columns arrivals and departures, or else standard input
       --cover PERCENT  the percentage of hours that the envelope has to cover (99.00 by default)
       --frontier       print a frontier that follows what was flown, in place of the envelope
+      --from-zero      start the table at 0 arrivals
       -h, --help
 
     """
@@ -798,4 +799,201 @@ test "and it does for four days at any airport" (airport: helpers.Airport, day: 
     with scenarios {
   days = airport.year()[24 * Int(day)..][..96].map(hour => (hour.arrivals, hour.departures))
   with_tool(() => check_frontier(days, each(cover, 95)))
+}
+
+test "from zero, a frontier repeats its first row" with scenarios {
+  stdout = """
+    Capacity frontier
+    arrivals  departures
+           0          20
+           1          20
+           2          20
+           3          18
+           4          16
+           5          14
+           6          12
+           7          11
+
+    Corners
+    line  arrivals  departures  hour
+       3         2          20  06:00
+       9         7          11  12:00
+
+    Hours above the frontier
+    line  arrivals  departures  frontier  excess  hour
+       6         5          19        14       5  09:00
+
+    1 of 10 hours went above the frontier.
+    Most in an hour: arrivals 7, departures 20, together 22.
+
+    """
+
+  with_tool(() => {
+    expect run_command("morning.csv --from-zero --cover 90 --frontier") == CommandResult { stdout }
+  })
+}
+
+test "an added row repeats the table's first row, and not the hour above it" with scenarios {
+  input = "hour,arrivals,departures\n06:00,3,140\n07:00,4,12\n08:00,5,14\n09:00,6,13\n"
+    + "10:00,7,10\n11:00,5,9\n12:00,4,14\n13:00,6,11\n14:00,7,8\n15:00,5,12\n"
+  stdout = """
+    Capacity frontier
+    arrivals  departures
+           0          14
+           1          14
+           2          14
+           3          14
+           4          14
+           5          14
+           6          13
+           7          10
+
+    Corners
+    line  arrivals  departures  hour
+       4         5          14  08:00
+       5         6          13  09:00
+       6         7          10  10:00
+
+    Hours above the frontier
+    line  arrivals  departures  frontier  excess  hour
+       2         3         140        14     126  06:00
+
+    1 of 10 hours went above the frontier.
+    Most in an hour: arrivals 7, departures 14, together 19.
+
+    """
+
+  stderr = "runway: warning: line 2: 140 departures is far above the usual peak of 14\n"
+  with_tool(() => {
+    expect run_command("--from-zero --frontier --cover 90", input: input)
+      == CommandResult { stdout, stderr }
+  })
+}
+
+test "from zero, a level envelope repeats its first row" with scenarios {
+  input = "hour,arrivals,departures\n06:00,3,12\n07:00,4,12\n08:00,5,12\n09:00,6,12\n10:00,4,7\n"
+  stdout = """
+    Capacity envelope
+    arrivals  departures
+           0          12
+           1          12
+           2          12
+           3          12
+           4          12
+           5          12
+           6          12
+
+    Hours above the envelope
+    none
+
+    0 of 5 hours went above the envelope.
+    The table differs from the smooth curve by up to 0.1 departures.
+
+    """
+
+  with_tool(() => {
+    expect run_command("--from-zero", input: input) == CommandResult { stdout }
+  })
+}
+
+test "so does an envelope of one row" with scenarios {
+  input = "hour,arrivals,departures\n06:00,4,9\n"
+  stdout = """
+    Capacity envelope
+    arrivals  departures
+           0           9
+           1           9
+           2           9
+           3           9
+           4           9
+
+    Hours above the envelope
+    none
+
+    0 of 1 hour went above the envelope.
+    The table differs from the smooth curve by up to 0.0 departures.
+
+    """
+
+  with_tool(() => {
+    expect run_command("--from-zero", input: input) == CommandResult { stdout }
+  })
+}
+
+test "from zero, the same hours are above the envelope" with scenarios {
+  input = "hour,arrivals,departures\n06:00,2,12\n07:00,3,12\n08:00,4,12\n09:00,5,12\n10:00,3,15\n"
+    + "11:00,2,12\n12:00,3,12\n13:00,4,12\n14:00,5,12\n15:00,4,6\n"
+  stdout = """
+    Capacity envelope
+    arrivals  departures
+           0          12
+           1          12
+           2          12
+           3          12
+           4          12
+           5          12
+
+    Hours above the envelope
+    line  arrivals  departures  envelope  excess  hour
+       6         3          15        12       3  10:00
+
+    1 of 10 hours went above the envelope.
+    The table differs from the smooth curve by up to 0.2 departures.
+
+    """
+
+  with_tool(() => {
+    expect run_command("--from-zero --cover 90", input: input) == CommandResult { stdout }
+  })
+}
+
+test "nothing is added if an hour has no arrivals" with scenarios {
+  input = "hour,arrivals,departures\n06:00,0,10\n07:00,1,8\n08:00,2,6\n09:00,3,4\n10:00,1,3\n"
+  stdout = """
+    Capacity envelope
+    arrivals  departures
+           0          10
+           1           8
+           2           6
+           3           4
+
+    Hours above the envelope
+    none
+
+    0 of 5 hours went above the envelope.
+    The table differs from the smooth curve by up to 0.1 departures.
+
+    """
+
+  with_tool(() => {
+    expect run_command("--from-zero", input: input) == CommandResult { stdout }
+  })
+}
+
+// Rows of 20 would make a second difference of -3. See the open question in NOTES.md.
+test "from zero, an envelope that falls carries on its first step" with scenarios {
+  stdout = morning_report.replace(
+    "arrivals  departures\n",
+    "arrivals  departures\n       0          26\n       1          23\n",
+  )
+
+  with_tool(() => {
+    expect run_command("morning.csv --cover 90 --from-zero") == CommandResult { stdout }
+  })
+}
+
+test "--from-zero takes no value, and bad input is still refused" with scenarios {
+  with_tool(() => {
+    expect run_command("--from-zero=3", input: "hour,arrivals,departures\n06:00,4,9\n")
+      == CommandResult {
+        exit_code: 2,
+        stderr: "runway: --from-zero doesn't take a value (see --help)\n",
+      }
+
+    expect run_command("--from-zero", input: "hour,arrivals,departures\n06:00,3,12\n07:00,,12\n")
+      == CommandResult {
+        exit_code: 1,
+        stderr: "runway: line 3: arrivals must be a whole number from 0 to 9999\n",
+      }
+  })
 }
