@@ -997,3 +997,40 @@ test "--from-zero takes no value, and bad input is still refused" with scenarios
       }
   })
 }
+
+test "--from-zero adds the missing rows, and changes nothing else" (
+  numbers: [u16; 31],
+  size: Few,
+  base: Slip,
+  least_arrivals: Few,
+  cover: Cover,
+) with scenarios {
+  drawn = helpers.drawn_counts(numbers[..size + 1], base + 2)
+  counts = drawn.map(hour => (Count(hour.0 + least_arrivals), hour.1))
+  is_frontier = each(false, true)
+  args = if is_frontier { "--cover {cover} --frontier" } else { "--cover {cover}" }
+  with_tool(() => {
+    plain = run_command(args, input: as_csv(counts))
+    padded = run_command("{args} --from-zero", input: as_csv(counts))
+    expect padded.exit_code == 0 and padded.stderr == plain.stderr
+
+    // Without its added lines, the report is the same to the byte.
+    seen = counts.map(hour => hour.0).sorted()
+    (fewest, most) = (seen[0], seen[seen.size - 1])
+    lines = padded.stdout.lines()
+    expect lines[..2] + lines[2 + fewest..] == plain.stdout.lines()
+
+    rows = printed_rows(padded.stdout.cut_text("\n\n").0)
+    expect rows.map(row => row[0]) == List.filled_by(most + 1, arrivals => arrivals)
+
+    // An added row repeats the next, unless an envelope needs it higher to stay convex.
+    for at in 0..fewest {
+      var lowest = rows[at + 1][1]
+      if not is_frontier and at + 2 <= most {
+        while lowest - 2 * rows[at + 1][1] + rows[at + 2][1] < 0 { lowest += 1 }
+      }
+
+      expect lines[2 + at] == "{at}".pad_start(8) + "{lowest}".pad_start(12)
+    }
+  })
+}
