@@ -1,6 +1,7 @@
 // Goes from the hours to their table: fits a few curves, makes each whole, sets its level, and
 // keeps the lowest.
 import ./envelope { Envelope }
+import ./exceedances
 import ./fit
 import ./freaks
 import ./hours { Count, Hour }
@@ -185,6 +186,19 @@ fn whole(height: F64) -> Size {
 // would make a negative second difference, so they carry on its first step, which is 0 if it's
 // level.
 pub fn Capacity.from_zero(self) -> Capacity {
+  spec rows = @envelope.departures
+
+  // It ends where it did, and only the added rows are new.
+  claim result.envelope.fewest_arrivals == 0
+  claim exceedances.is_padded(result.envelope.departures, @envelope.fewest_arrivals, rows)
+  claim result.curve_start == @curve_start and identical(result.curve, @curve)
+
+  // Each added row is above the next by the first step, so a level table repeats its first row.
+  claim every arrivals in 0..@envelope.fewest_arrivals {
+    result.envelope.departures[arrivals] - result.envelope.departures[arrivals + 1]
+      == if rows.size > 1 { rows[0] - rows[1] } else { 0 }
+  }
+
   most = @envelope.fewest_arrivals + @envelope.departures.size - 1
   Capacity { ..self, envelope: @envelope.extended(0, most) }
 }

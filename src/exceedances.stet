@@ -37,3 +37,28 @@ pub fn find(hours: [Hour], fewest_arrivals: Count, rows: [Int]) -> List<Exceedan
 
   found
 }
+
+// Whether `padded` is `rows`, after a row for each arrival count below `fewest_arrivals`.
+pub spec fn is_padded(padded: [Int], fewest_arrivals: Int, rows: [Int]) -> Bool {
+  fewest_arrivals >= 0
+    and padded.size == fewest_arrivals + rows.size
+    and every at, row in rows { padded[fewest_arrivals + at] == row }
+}
+
+// Starting a table at zero arrivals lists the same hours, with the same rows and excess. `find`
+// itself claims that each is listed once, and in order.
+pub proof fn padding_lists_the_same(
+  hours: [Hour],
+  fewest_arrivals: Count,
+  rows: [Int],
+  padded: [Int],
+) {
+  require every hour in hours {
+    fewest_arrivals <= hour.arrivals < fewest_arrivals + rows.size
+  }
+
+  require every row in rows { row >= 0 }
+  require is_padded(padded, fewest_arrivals, rows), padded.size <= Size.max_items()
+  claim every found in find(hours, fewest_arrivals, rows) { find(hours, 0, padded).has(found) }
+  claim every found in find(hours, 0, padded) { find(hours, fewest_arrivals, rows).has(found) }
+}

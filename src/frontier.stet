@@ -1,6 +1,7 @@
 // Goes from the hours to their frontier, a table that follows what was really flown.
 import ./capacity { Cover }
 import ./corners
+import ./exceedances
 import ./hours { Count, Hour, Point }
 import ./leads
 
@@ -95,6 +96,12 @@ pub fn find(hours: [Hour], cover: Cover) -> Frontier {
 
 // Adds a row for each arrival count below the first. Each repeats the first row.
 pub fn Frontier.from_zero(self) -> Frontier {
+  // It ends where it did, and only the added rows are new.
+  claim result.fewest_arrivals == 0
+  claim exceedances.is_padded(result.departures, @fewest_arrivals, @departures)
+  claim result.corners == @corners and result.limits == @limits
+  claim every arrivals in 0..@fewest_arrivals { result.departures[arrivals] == @departures[0] }
+
   added = List.filled(@fewest_arrivals, @departures[0])
   Frontier { ..self, fewest_arrivals: 0, departures: added + @departures }
 }
