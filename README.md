@@ -76,6 +76,15 @@ As many hours as the cover allows are set aside, beginning with those that lead 
 
 A mistyped count that the cover can't leave out is kept like any other, and can become a corner, so check each warning here too. And since each cover ranks the hours afresh, a lower one can raise some rows.
 
+## Starting at zero arrivals
+
+A table starts at the fewest arrivals in the input. `--from-zero` adds a row for each count below that, so that tables can be set side by side. It works at any cover, and adds nothing if some hour has 0 arrivals. The added rows aren't marked, and the rest of the report is as it is without the option.
+
+- For a frontier, or an envelope that's level, each added row repeats the first row's departures. The frontier above gains rows of 20 for 0 and 1 arrivals.
+- For an envelope that falls, the added rows carry on its first step. The envelope above begins 20, 17, so it gains 26 for 0 arrivals and 23 for 1. Repeating 20 would make a second difference negative, and these are the lowest rows that don't.
+
+**The rows added to an envelope that falls can be far above anything that was flown.** One that begins with 30 departures at 14 arrivals, and falls by 3, gets 72 at 0. For a planned hour with few arrivals, go by the row for the fewest arrivals in the input, or use `--frontier`.
+
 ## How the envelope is fitted
 1. Newton iteration finds a smooth, convex and decreasing curve that's as low as it can be, given a penalty for each departure above it. Quiet hours don't drag it down, and it isn't stretched to reach a stray arrival count, one that's rare and far from the others.
 2. The curve becomes a table of whole movements: the highest one under the rounded curve that never increases and has no negative second difference. It's extended to any stray counts.
@@ -94,9 +103,10 @@ These hold for any hours and any cover, on every run that ends with a table. The
 
 Of the envelope and the frontier alike:
 - The table never increases, and no row is negative.
-- It runs from the fewest arrivals in the input to the most, so every hour has a row.
+- It runs from the fewest arrivals in the input, or from 0 with `--from-zero`, to the most, with one row for each count. So every hour has a row.
 - An hour is listed exactly when its departures exceed its row, once, in the order of the input, and with the right excess.
 - The table covers the share of hours that was asked for, so with `--cover 100` none is above it.
+- `--from-zero` changes no row that's there without it, and the same hours are listed, with the same excess. The rows that it adds are as described above, and a frontier's corners and limits stay the same.
 
 Of the envelope:
 - Its second differences are never negative.
@@ -114,7 +124,7 @@ Of the frontier:
 
 Of reading and printing, this much is proved.
 - Every row that the CSV library finds after the header becomes an hour, in order, or else the run stops. Its counts are the numbers in the cells that were read for it, and no number up to 9,999 is refused. None of its cells holds a line break. Finding the rows and the right cells is only tested.
-- The command makes the kind of table that was asked for, from the hours that it read and with the cover that was asked for. It makes the report from that table, a frontier's corners, and the whole list of hours above it. Apart from `--help`, it prints nothing else on standard output, and exits with 0 only once it has printed the whole report.
+- The command makes the kind of table that was asked for, from the hours that it read and with the cover that was asked for, and starts it at 0 only if that was asked for or an hour has 0 arrivals. It makes the report from that table, a frontier's corners, and the whole list of hours above it. Apart from `--help`, it prints nothing else on standard output, and exits with 0 only once it has printed the whole report.
 - If a write to standard output fails, whether of the report or of the help, it exits with 3. A closed pipe ends it before that.
 
 Of the warnings, this much is proved.
@@ -129,6 +139,7 @@ Of the warnings, this much is proved.
 - The frontier's report as text, including its corners' lines and names and its last two lines, against a slow model on generated hours. Its rows, corners and list are also checked on a million hours.
 - That the frontier follows a simulated airport whose capacity is level and then steep, and overstates none whose capacity doesn't sag by more than half a departure. That a few impossibly busy hours in a year don't become corners.
 - The envelope's report as text, including its last two lines. The tests read the printed report back, and check the table's rules, the list and the summary on generated hours. They check the table and the list for up to a century of hours.
+- That `--from-zero` lays out its rows like the others, and changes no other byte of the report, on generated hours and on a million. That the warnings stay the same, on generated hours.
 - That the smooth curve is convex and decreasing, and is close to the true capacity of simulated airports whose capacity is convex.
 - How closely the envelope's shape hugs the busiest hours, on a simulated year at each of nine airports. Their capacities are level, straight, curved, falling by fractions, or level and then steep. No row is more than three departures below the true capacity, and on average a row is at most one above the best table with a single corner that a plain search finds.
 - That a level or straight limit, which the hours keep reaching at every arrival count, comes out as exactly that envelope.
