@@ -110,27 +110,30 @@ Of the envelope and the frontier alike:
 
 Of the envelope:
 - Its second differences are never negative.
-- It wouldn't cover that share if it were one departure lower, so some hour reaches it.
-- Given a curve's rounded heights, step 2 makes a table that's nowhere above them, and no other such table has a higher row. Extending it changes none of those rows. Step 3 moves every row by the same amount, stopping at zero, so the printed table may well be above the curve. That the steps are put together this way, on the fitted curves, and that the lowest table is kept, is only tested.
+- It wouldn't cover that share if every row were one departure lower, so some hour reaches it.
+- Step 2 of the fit makes the highest table that's nowhere above the rounded curve, never increases and has no negative second difference. Extending it changes none of those rows.
+- Step 3 moves every row by the same amount, stopping at zero. So the printed table may well be above the curve.
 
-None of this stops a single row of the envelope from being too high. How closely it hugs the hours is only tested.
+**It isn't proved that the envelope hugs the hours.** One hour has to reach it, but any other row may be too high, even above the busiest hour of all, and a lower table may cover the same hours. REVIEWS.md has examples. Fitting the curves, putting the steps together and keeping the lowest of the tables that were tried are only tested.
 
 Of the frontier:
 - The hours are ranked by their leads as NOTES.md says, and just as many are set aside as the cover allows.
 - Each corner has a kept hour's counts, and is the first hour in the input that has them. The first and last corners are as NOTES.md says, the line bends downward at each of the others, and no kept hour is above it.
 - Each row is the first corner's departures up to there, the line's exact height rounded down between corners, and 0 past the last. So no row up to the last corner is above the line, and no kept hour is above its row.
-- No row has more departures than some hour really had.
+- No row has more departures than the most that any hour had.
 - The three limits are the greatest among the kept hours.
 
 Of reading and printing, this much is proved.
-- Every row that the CSV library finds after the header becomes an hour, in order, or else the run stops. Its counts are the numbers in the cells that were read for it, and no number up to 9,999 is refused. None of its cells holds a line break. Finding the rows and the right cells is only tested.
-- The command makes the kind of table that was asked for, from the hours that it read and with the cover that was asked for, and starts it at 0 only if that was asked for or an hour has 0 arrivals. It makes the report from that table, a frontier's corners, and the whole list of hours above it. Apart from `--help`, it prints nothing else on standard output, and exits with 0 only once it has printed the whole report.
-- If a write to standard output fails, whether of the report or of the help, it exits with 3. A closed pipe ends it before that.
+- Every row that's found becomes an hour, in order, or else the run stops. None of its cells holds a line break. Reading the whole file, and finding its header, its rows and the right cells, are only tested.
+- A count is the number in its cell. No count is refused that's in plain digits and at most 9,999.
+- The table is made from all of the hours that were read, as `--cover`, `--frontier` and `--from-zero` ask. The report is made from that table, a frontier's corners, and the whole list of hours above it.
+- Apart from `--help`, a run that exits with 0 has printed the whole report on standard output, and nothing else. One that makes no report prints nothing there.
+- If writing the report fails, it exits with 3. That the same goes for the help, and that a closed pipe ends it with 141 instead, is only tested.
 
 Of the warnings, this much is proved.
-- The usual peak is as defined above, and every file of two hours or more has one. A count is found exactly when it's doubtful, once and in order, with its own usual peak.
-- Departures that are more than twice those of every other hour, plus 10, are always found, if there is another hour. A count that more than a tenth of the hours reach, rounded up, never is.
-- Once the hours have been read, each count that's found gets one message, in that order. A run that's refused has none. The report is made from the same hours as were read, so a warning can't change it.
+- The usual peak is as defined above, and every file of two hours or more has one. A count gets a warning exactly when it's doubtful, once and in order, with its own usual peak.
+- Departures that are more than twice those of every other hour, plus 10, always get a warning, if there is another hour. A count never gets one if more than a tenth of the hours, rounded up, reach it.
+- A run that's refused for its input or options has no warnings. The report is made from the same hours as were read, so a warning can't change it.
 
 ## What's only tested
 - The wording and line numbers of the warnings, against a slow model on generated hours, and on up to a century of them. That a good run writes nothing else on standard error, and that the report and the exit code are the same if that's full or closed.
