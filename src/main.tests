@@ -306,6 +306,41 @@ test "by default, one hour in a hundred may be above the table" with scenarios {
   })
 }
 
+// The report on an envelope with these rows, from `fewest` arrivals on, that no hour is above.
+fn report_of(fewest: Int, rows: [Int], total: Int, gap: Str) -> Text {
+  var text = "Capacity envelope\narrivals  departures\n"
+  for at, row in rows {
+    text.add("{fewest + at}".pad_start(8) + "{row}\n".pad_start(13))
+  }
+
+  text
+    + "\nHours above the envelope\nnone\n\n0 of {total} hours went above the envelope.\n"
+    + "The table differs from the smooth curve by up to {gap} departures.\n"
+}
+
+test "the envelope doesn't rise above a level table that covers every hour" with scenarios {
+  with_tool(() => {
+    expect run_command("", input: as_csv([(0, 0), (20, 40), (40, 30)]))
+      == CommandResult { stdout: report_of(0, List.filled(41, 40), 3, "9.7") }
+    expect run_command("--from-zero", input: as_csv([(2, 0), (8, 12), (14, 9)]))
+      == CommandResult { stdout: report_of(0, List.filled(15, 12), 3, "2.7") }
+  })
+}
+
+test "a lower cover doesn't stop a straight table from falling" with scenarios {
+  counts = List<(Count, Count)>.filled_by(720, hour => {
+    arrivals = 10 + hour % 31
+    (arrivals, min(46, 70 - arrivals) - hour % 17)
+  })
+
+  stdout = report_of(10, List.filled_by(31, at => 60 - at), 720, "6.2")
+  with_tool(() => {
+    expect run_command("", input: as_csv(counts)) == CommandResult { stdout }
+    expect run_command("--cover 100", input: as_csv(counts)).stdout.cut_text("\n\n").0
+      == stdout.cut_text("\n\n").0
+  })
+}
+
 // Ten hours, of which the one on line 6 has this many departures.
 fn morning_with(departures: Count) -> Text {
   "hour,arrivals,departures\nh0,2,3\nh1,2,20\nh2,3,17\nh3,4,15\nh4,5,{departures}\n"
