@@ -6,6 +6,7 @@ import ./fit
 import ./freaks
 import ./hours { Count, Hour }
 import ./newton
+import ./straight
 
 // The percentage of hours that have to be on or below the table.
 pub type Cover = Decimal(2) where 0 < it <= 100, "must be above 0 and at most 100"
@@ -56,6 +57,17 @@ pub fn estimate(
       hours.size - hours.count(hour => hour.departures >= result.envelope.limit(hour.arrivals)),
       hours.size,
       cover,
+    )
+  }
+
+  // No straight table that meets the cover is lower somewhere and higher nowhere, strays aside.
+  claim if succeeds {
+    straight.is_unbeaten(
+      result.envelope,
+      hours,
+      allowed_above(hours.size, cover),
+      range_without_strays(hours).0,
+      range_without_strays(hours).1,
     )
   }
 

@@ -1,4 +1,4 @@
-import ./helpers { Airport, hours_of }
+import ./helpers { Airport, drawn_counts, hours_of }
 
 test "a capacity that obeys the rules is recovered exactly" {
   capacity = estimate(Airport.straight.year(), 99)
@@ -89,6 +89,46 @@ fn best_total(hours: [Hour]) -> Int {
 test "on average, a row is within one departure of the best table that a search finds" {
   hours = each(Airport.all).year()
   expect estimate(hours, 99).envelope.departures.sum() - best_total(hours) <= 51
+}
+
+// Tries each straight table that starts no higher than the envelope, and expects that those which
+// are lower somewhere and higher nowhere don't meet the cover.
+fn check_unbeaten(hours: [Hour], cover: Cover) {
+  envelope = estimate(hours, cover).envelope
+  (first, last) = range_without_strays(hours)
+  rows = List.filled_by(last - first + 1, at => envelope.limit(first + at))
+  for step in 0..=if first == last { 0 } else { rows[0] / (last - first) } {
+    for top in step * (last - first)..=rows[0] {
+      savings = List.filled_by(rows.size, at => rows[at] - (top - step * at))
+      if savings.any(saving => saving < 0) or savings.sum() == 0 { continue }
+      covered =
+        hours.count(hour => hour.departures <= top - step * (min(hour.arrivals, last) - first))
+      expect covered * 10_000 < hours.size * cover.units
+    }
+  }
+}
+
+type Few = Int where 0 <= it <= 30
+
+test "no straight table that meets the cover is lower somewhere and higher nowhere" (
+  numbers: [u16; 31],
+  size: Few,
+  base: Few,
+  cover: Cover,
+) {
+  check_unbeaten(hours_of(drawn_counts(numbers[..size + 1], base + 2)), each(cover, 100))
+}
+
+test "nor is one in a month at any airport, with stray counts on either side" (
+  airport: Airport,
+  month: u8,
+  strays: [(u8, u8)?; 4],
+  cover: Cover,
+) {
+  set_time_limit(120s)
+  days = airport.year()[24 * Int(month)..][..720].filter(hour => hour.arrivals >= 20)
+  odd = strays.filter_map(stray => stray).map(stray => (Count(stray.0 % 100), Count(stray.1 % 100)))
+  check_unbeaten(days + hours_of(odd), each(cover, 99, 100))
 }
 
 // Returns the most that adding the `freaks` moves any row of the table for these hours.
