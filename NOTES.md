@@ -20,6 +20,7 @@
 12. No kept hour is above the frontier.
 13. With `--from-zero`, the table has exactly one row for each arrival count from 0 to the most in the input.
 14. `--from-zero` changes no row that's printed without it, and the same hours are listed, with the same excess.
+15. No straight table that meets the cover is lower than the envelope somewhere and higher nowhere, stray counts aside.
 
 ## Other rules
 ### The envelope
@@ -31,6 +32,8 @@
   - One that ignores the freak hours. Hours are measured from a rough curve that leaves a quarter of them above it. A freak is higher than any hour that has to be covered, by one plus an eighth of that curve's height. At most a tenth of the hours are freaks. They're still covered or reported like any other.
   - One that starts at the fewest arrivals, if a stray hour there has more departures than the rough curve's start.
   - One that ends before a gap in the arrival counts, if the gap is more than one plus an eighth of the range below it, and at most a tenth of the hours lie beyond it.
+- A table is *straight* if it's level, or falls by the same whole step in every row, over the counts that aren't stray. It has no negative row, and is level if there's only one such count. It's extended to the stray counts like any other, and their hours count toward its cover.
+- If straight tables beat the curve's table, as in rule 15, the one with the lowest average row takes its place, and in a tie the gentlest. It's then moved down if rule 6 needs that. Otherwise the table keeps its bend. The last line measures from the same smooth curve either way.
 
 ### The frontier
 - K is the number of hours that the cover allows above the table. An hour's *lead* is the least whole number, zero or more, that must be taken from both of its counts before more than K hours, itself included, have at least that many arrivals and at least that many departures. A count may go below zero for this.

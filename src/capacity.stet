@@ -83,7 +83,7 @@ pub fn estimate(
   }) else panic("there is a candidate")
 
   Capacity {
-    envelope: best.envelope_for(hours, allowed),
+    envelope: straight.straightened(best.envelope_for(hours, allowed), hours, allowed, first, last),
     curve_start: best.start,
     curve: best.curve,
   }

@@ -50,9 +50,8 @@ fn every_tenth_row(airport: Airport) -> List<Int> {
   List.filled_by(6, tens => envelope.limit(10 * tens))
 }
 
-// NOTES.md quotes some of these figures in its open questions.
 test "a capacity that falls by a fraction gets the whole steps on either side of it" {
-  expect every_tenth_row(:slight) == [53, 48, 48, 48, 48, 48]  // Really 50 to 45.
+  expect every_tenth_row(:slight) == [48, 48, 48, 48, 48, 48]  // Really 50 to 45.
   expect every_tenth_row(:half) == [60, 50, 40, 35, 35, 35]    // Really 50 to 25.
   expect every_tenth_row(:steep) == [100, 80, 60, 45, 35, 25]  // Really 90 to 15.
 }

@@ -140,6 +140,18 @@ pub fn Envelope.extended(self, fewest: Count, most: Count) -> Envelope {
   Envelope { fewest_arrivals: fewest, departures }
 }
 
+// Returns a table for the same arrival counts that falls by `step` a row until it has `last_row`,
+// at `last` arrivals, and then stays level.
+pub fn Envelope.straight(self, last: Count, last_row: Int, step: Int) -> Envelope {
+  require last_row >= 0, step >= 0
+
+  departures = List.filled_by(@departures.size, at => {
+    last_row + step * max(last - @fewest_arrivals - at, 0)
+  })
+
+  Envelope { ..self, departures }
+}
+
 pub fn Envelope.has_row(self, arrivals: Count) -> Bool {
   @fewest_arrivals <= arrivals < @fewest_arrivals + @departures.size
 }
