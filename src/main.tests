@@ -306,14 +306,19 @@ test "by default, one hour in a hundred may be above the table" with scenarios {
   })
 }
 
-// The report on an envelope with these rows, from `fewest` arrivals on, that no hour is above.
-fn report_of(fewest: Int, rows: [Int], total: Int, gap: Str) -> Text {
+// An envelope with these rows, from `fewest` arrivals on, as it's printed.
+fn table_of(fewest: Int, rows: [Int]) -> Text {
   var text = "Capacity envelope\narrivals  departures\n"
   for at, row in rows {
     text.add("{fewest + at}".pad_start(8) + "{row}\n".pad_start(13))
   }
 
   text
+}
+
+// The report on such an envelope, if no hour is above it.
+fn report_of(fewest: Int, rows: [Int], total: Int, gap: Str) -> Text {
+  table_of(fewest, rows)
     + "\nHours above the envelope\nnone\n\n0 of {total} hours went above the envelope.\n"
     + "The table differs from the smooth curve by up to {gap} departures.\n"
 }
@@ -338,6 +343,32 @@ test "a lower cover doesn't stop a straight table from falling" with scenarios {
     expect run_command("", input: as_csv(counts)) == CommandResult { stdout }
     expect run_command("--cover 100", input: as_csv(counts)).stdout.cut_text("\n\n").0
       == stdout.cut_text("\n\n").0
+  })
+}
+
+test "a mistyped arrival count is listed if the cover can leave it out, and else covered"
+    with scenarios {
+  rows: List<Int> = [18, 16, 15, 14, 13, 12, 11]
+  var input = "hour,arrivals,departures\n"
+  for hour in 0..120 { input.add("h{hour},{hour % 7},{rows[hour % 7]}\n") }
+  input.add("h120,40,13\n")
+
+  stdout = table_of(0, rows + List.filled(34, 11)) + """
+
+    Hours above the envelope
+    line  arrivals  departures  envelope  excess  hour
+     122        40          13        11       2  h120
+
+    1 of 121 hours went above the envelope.
+    The table differs from the smooth curve by up to 0.3 departures.
+
+    """
+
+  stderr = "runway: warning: line 122: 40 arrivals is far above the usual peak of 6\n"
+  with_tool(() => {
+    expect run_command("", input: input) == CommandResult { stdout, stderr }
+    expect run_command("--cover 100", input: input).stdout
+      .starts_with(table_of(0, rows[..4] + List.filled(37, 13)))
   })
 }
 
