@@ -270,6 +270,48 @@ test "quiet hours with far-off arrival counts don't raise the table, up to a ten
   check_quiet_ignored(airport.year()[..size], quiet, if is_strict { 99 } else { 90 })
 }
 
+// Returns the envelope at a cover that lets just this many hours be above it.
+fn envelope_allowing(hours: [Hour], allowed: Size) -> Envelope {
+  var cover: Cover = 100
+  while allowed_above(hours.size, cover) < allowed { cover -= 0.01 }
+  expect allowed_above(hours.size, cover) == allowed
+  estimate(hours, cover).envelope
+}
+
+// Expects that the `strays` raise the mean of the other rows only by using up allowed hours, and
+// not at all if the table without them covers them. That goes for all of those rows, and for just
+// the ones that have hours.
+fn check_strays_cost(usual: [Hour], strays: [(Count, Count)], allowed: Size) {
+  (fewest, most) = arrival_range(usual)
+  hours = usual + hours_of(strays)
+  expect range_without_strays(hours) == (fewest, most)
+
+  var without = envelope_allowing(usual, allowed)
+  if strays.any(stray => stray.1 > without.limit(most)) {
+    without = envelope_allowing(usual, allowed - strays.size)
+  }
+
+  envelope = envelope_allowing(hours, allowed)
+  expect envelope.departures[..without.departures.size].sum() <= without.departures.sum()
+  expect mean_row(envelope, usual) <= mean_row(without, usual)
+}
+
+type Slips = List<(FarOff, u8)> where 1 <= it.size <= 3
+
+test "stray hours with too many arrivals cost the other rows no more than an allowed hour each" (
+  airport: Airport,
+  day: u8,
+  slips: Slips,
+  spare: Few,
+  has_gaps: Bool,
+) {
+  set_time_limit(120s)
+  month = airport.year()[24 * Int(day)..][..720]
+  usual = month.filter(hour => not has_gaps or hour.arrivals % 10 < 7)
+  strays = slips.map(slip => (Count(slip.0), Count(slip.1 % 70)))
+  check_strays_cost(usual, strays, strays.size + spare)
+}
+
 test "odd hours that the generated tests have found" {
   week = copy Airport.level_then_steep.year()[..168]
   check_freaks_ignored(week, week, [(0, 400)], 98)
