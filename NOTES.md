@@ -1,6 +1,7 @@
 # Notes
 
 ## Open questions
+- **Is rule 16 meant for each of several strays in turn?** It's kept for a single one, and for several taken together, which cost no more than an allowed hour each. But a file with two can average a little higher than the same file with one and an allowed hour fewer, if the fit happened to do well with that one. In simulated months with two to seven strays, that was up to 5 in 100, by under one departure. Ruling it out would take a fit for every subset of the strays.
 - **Should `--from-zero` give a falling envelope level rows, at the cost of rule 2?** The ticket says that an added row repeats the first row. But SPEC.md says that second differences are never negative, and 20, 20 in front of 20, 17 makes one of -3. The ticket doesn't lift that rule, so it's kept: the added rows carry on the envelope's first step, as in 26, 23, 20, 17. Those are the lowest rows that the rule allows, but they can be far above anything that was flown. A level envelope and every frontier repeat the first row, as the ticket asks. If level rows matter more, SPEC.md and rule 2 need an exception for the added rows.
 
 ## Rules that must always hold
@@ -21,6 +22,7 @@
 13. With `--from-zero`, the table has exactly one row for each arrival count from 0 to the most in the input.
 14. `--from-zero` changes no row that's printed without it, and the same hours are listed, with the same excess.
 15. No straight table that meets the cover is lower than the envelope somewhere and higher nowhere, stray counts aside.
+16. A stray hour with too many arrivals, which the cover can leave out, raises the other rows' average only by using up an allowed hour.
 
 ## Other rules
 ### The envelope
@@ -34,6 +36,9 @@
   - One that ends before a gap in the arrival counts, if the gap is more than one plus an eighth of the range below it, and at most a tenth of the hours lie beyond it.
 - A table is *straight* if it's level, or falls by the same whole step in every row, over the counts that aren't stray. It has no negative row, and is level if there's only one such count. It's extended to the stray counts like any other, and their hours count toward its cover.
 - If straight tables beat the curve's table, as in rule 15, the one with the lowest average row takes its place, and in a tie the gentlest. It's then moved down if rule 6 needs that. Otherwise the table keeps its bend. The last line measures from the same smooth curve either way.
+- If there are stray hours with too many arrivals, and the cover allows any hour above the table, the envelope is also worked out without them, in the ways below. Such a table takes over if it's lower on average, either over all of the rows that aren't stray or over those of them that have hours. It's then carried on level, and moved down or straightened as rules 6 and 15 need. The last line measures from its own curve.
+  - If the other hours' table covers those strays, and the other hours have no such strays of their own, it's that table. The strays use up nothing.
+  - Otherwise they're left out, and each uses up an allowed hour. If the cover can't leave them all out, those with the most departures go first. If the other hours' table covers only some of them, leaving out just the rest is tried too.
 
 ### The frontier
 - K is the number of hours that the cover allows above the table. An hour's *lead* is the least whole number, zero or more, that must be taken from both of its counts before more than K hours, itself included, have at least that many arrivals and at least that many departures. A count may go below zero for this.

@@ -71,22 +71,7 @@ pub fn estimate(
     )
   }
 
-  allowed = allowed_above(hours.size, cover)
-  (first, last) = range_without_strays(hours)
-  counts = arrival_counts(hours, first, last)
-
-  // Odd hours can bend a curve or hold its whole table up, so the lowest of a few tables is kept.
-  candidates = fit_candidates(hours, allowed, counts, max_steps)
-  best = candidates.min_by(candidate => {
-    envelope = candidate.envelope_for(hours, allowed)
-    counts.sum(count => envelope.limit(count))
-  }) else panic("there is a candidate")
-
-  Capacity {
-    envelope: straight.straightened(best.envelope_for(hours, allowed), hours, allowed, first, last),
-    curve_start: best.start,
-    curve: best.curve,
-  }
+  lowest_capacity(hours, allowed_above(hours.size, cover), max_steps)
 }
 
 pub spec fn is_enough(covered: Int, total: Int, cover: Cover) -> Bool {
@@ -97,6 +82,86 @@ pub fn allowed_above(total: Size, cover: Cover) -> Size {
   claim is_enough(total - result, total, cover) and not is_enough(total - result - 1, total, cover)
 
   total * (10_000 - cover.units) / 10_000
+}
+
+// A stray hour with too many arrivals pulls up the end of a curve. So a table that's fitted without
+// such hours takes over, if its other rows are lower on average.
+fn lowest_capacity(hours: [Hour], allowed: Size, max_steps: Size) -> Capacity {
+  require allowed < hours.size
+
+  (first, last) = range_without_strays(hours)
+  (fewest, most) = arrival_range(hours)
+  var best = fit_capacity(hours, allowed, max_steps)
+  for other in fits_without_strays(hours, allowed, max_steps) {
+    extended = other.envelope.extended(fewest, most)
+    if is_lower_on_average(extended, best.envelope, arrival_counts(hours, first, last)) {
+      covering = extended.lowest_covering(hours, allowed)
+      best = Capacity {
+        ..other,
+        envelope: straight.straightened(covering, hours, allowed, first, last),
+      }
+    }
+  }
+
+  best
+}
+
+// Returns tables that are fitted without the stray hours that have too many arrivals, or as many of
+// those as the cover can leave out. Each still meets the cover when it's carried on level.
+fn fits_without_strays(hours: [Hour], allowed: Size, max_steps: Size) -> List<Capacity> {
+  require allowed < hours.size
+
+  strays = strays_past_end(hours)
+  spent = min(strays.size, allowed)
+  if spent == 0 { return [] }
+
+  // If the other hours' own table covers the strays, they needn't use up any allowed hours.
+  last = range_without_strays(hours).1
+  usual = hours.filter(hour => hour.arrivals <= last)
+  alone = fit_capacity(usual, min(allowed, usual.size - 1), max_steps)
+  busy = strays.count(hour => hour.departures > alone.envelope.limit(last))
+  if busy == 0 and strays_past_end(usual).is_empty() { return [alone] }
+
+  // Quiet strays could use up hours that are needed for freaks, so it tries keeping those too.
+  var fits = List<Capacity>()
+  if 0 < busy < spent {
+    fits.push(fit_capacity(usual + strays[busy..], allowed - busy, max_steps))
+  }
+
+  // With these gone, other counts may be stray.
+  fits.push(lowest_capacity(usual + strays[spent..], allowed - spent, max_steps))
+  fits
+}
+
+// Returns the stray hours that have too many arrivals, with the most departures first.
+fn strays_past_end(hours: [Hour]) -> List<Hour> {
+  last = range_without_strays(hours).1
+  hours.filter(hour => hour.arrivals > last).sorted_by(hour => (-hour.departures, -hour.arrivals))
+}
+
+// Whether `one` is lower on average, either at these `counts` or in all of the rows that they span.
+fn is_lower_on_average(one: Envelope, other: Envelope, counts: [Count]) -> Bool {
+  spanned = List<Count>.filled_by(counts[counts.size - 1] - counts[0] + 1, at => counts[0] + at)
+  total(one, counts) < total(other, counts) or total(one, spanned) < total(other, spanned)
+}
+
+fn total(envelope: Envelope, counts: [Count]) -> Int { counts.sum(count => envelope.limit(count)) }
+
+// Odd hours can bend a curve or hold its whole table up, so this keeps the lowest of a few tables.
+fn fit_capacity(hours: [Hour], allowed: Size, max_steps: Size) -> Capacity {
+  require allowed < hours.size
+
+  (first, last) = range_without_strays(hours)
+  counts = arrival_counts(hours, first, last)
+  candidates = fit_candidates(hours, allowed, counts, max_steps)
+  best = candidates.min_by(candidate => total(candidate.envelope_for(hours, allowed), counts))
+    else panic("there is a candidate")
+
+  Capacity {
+    envelope: straight.straightened(best.envelope_for(hours, allowed), hours, allowed, first, last),
+    curve_start: best.start,
+    curve: best.curve,
+  }
 }
 
 // A smooth curve's height at each arrival count from `start`.

@@ -312,7 +312,24 @@ test "stray hours with too many arrivals cost the other rows no more than an all
   check_strays_cost(usual, strays, strays.size + spare)
 }
 
+test "a busy stray is left out beside other odd hours" {
+  (odd, allowed): (List<(Count, Count)>, Size) = each(
+    // The cover can only leave out one of the strays.
+    ([(50, 0), (40, 13)], 1),
+    // If the quiet strays used up allowed hours, the freaks would have to be covered.
+    (List<(Count, Count)>.filled(5, (0, 400)) + [(50, 0), (50, 0), (50, 0), (40, 13)], 6),
+    // Those with 40 arrivals are only stray once the last one is gone.
+    (List<(Count, Count)>.filled(7, (40, 13)) + [(300, 0)], 8),
+  )
+
+  rows: List<Int> = [18, 16, 15, 14, 13, 12, 11]
+  usual = List<(Count, Count)>.filled_by(720, hour => (hour % 7, rows[hour % 7]))
+  expect envelope_allowing(hours_of(usual + odd), allowed).departures[..7] == rows
+}
+
 test "odd hours that the generated tests have found" {
+  month = Airport.straight.year()[24 * 107..][..720].filter(hour => hour.arrivals % 10 < 7)
+  check_strays_cost(month, [(60, 19), (60, 19)], 5)
   week = copy Airport.level_then_steep.year()[..168]
   check_freaks_ignored(week, week, [(0, 400)], 98)
   check_quiet_ignored(week[..48], [(68, 0)], 90)
