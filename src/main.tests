@@ -92,9 +92,31 @@ test "ditto marks stop the run, at the row where they begin" with scenarios {
   })
 }
 
+test "a stray quote in the header stops the run, at the line where the header begins"
+    with scenarios {
+  (args, input, line) = each(
+    ("", "arrivals,departures,\"notes\n2,40,fog\n3,38,clear\n4,35,snow 2\"\n5,10,clear\n", 1),
+    (
+      "--frontier",
+      "\r\narrivals,departures,\"weather\r\n2,20,fog\"\r\n3,17,rain\r\n4,14,clear\r\n",
+      2,
+    ),
+  )
+
+  with_tool(() => {
+    expect run_command(args, input: input) == CommandResult {
+      exit_code: 1,
+      stderr: "runway: line {line}: a quoted heading has a comma after a line break\n",
+    }
+  })
+}
+
 test "a heading may span lines" with scenarios {
-  input =
-    "\"date\n(UTC)\",arrivals,departures\n\"May 1, \"\"early\"\"\",2,20\nb,3,17\nc,3,25\nd,4,14\n"
+  input = each(
+    "\"date\n(UTC)\",arrivals,departures\n\"May 1, \"\"early\"\"\",2,20\nb,3,17\nc,3,25\nd,4,14\n",
+    "\"date, local\n(summer time)\",arrivals,departures\na,2,20\nb,3,17\nc,3,25\nd,4,14\n",
+  )
+
   expected = """
     Capacity envelope
     arrivals  departures
