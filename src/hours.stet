@@ -80,6 +80,15 @@ data Header { size: Int, arrivals_at: Int, departures_at: Int }
 
 // This doesn't use `csv.named_reader`, which refuses a repeated heading in any column.
 fn read_rows(text: Str) -> List<Hour> {
+  // An hour has a line of its own, with a comma in it. No rows are read under a heading that does.
+  claim before read_to_end(source, _) {
+    every heading in source.row {
+      every at, byte in heading.bytes {
+        if byte == '\n' or byte == '\r' { not heading.bytes[at..].has(',') }
+      }
+    }
+  }
+
   var reader = csv.reader(text, ',')
   _ = reader.next()  // Empty input leaves the row empty, so its columns are missing.
   header = Header {

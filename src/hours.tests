@@ -190,3 +190,25 @@ test "every line that isn't blank is one hour, or else the run stops" (
   expect hours.map(hour => hour.line) == filled
   expect hours.map(hour => Int(hour.arrivals)) == List.filled_by(rows.size, index => index)
 }
+
+// Tries any two notes, one beside the header's names and one beside an hour's counts.
+test "no hour is read as part of a heading" (layout: Layout) {
+  (in_header, in_row) = (each(Note.all), each(Note.all))
+  var notes = List<Note>.filled(8, :word)
+  notes[each(0..2)] = in_header
+  notes[each(2..8)] = in_row
+
+  var text = ""
+  for line in 0..4 {
+    (arrivals, departures) = if line == 0 { ("arrivals", "departures") } else { ("{line}", "7") }
+    cells: List<Text> = [notes[2 * line].cell, arrivals, departures, notes[2 * line + 1].cell]
+    text.add(Layout { ..layout, is_quoted: false }.write(cells))
+  }
+
+  hours = parse(text) catch _ {
+    expect not in_row.is_whole or not (in_header.is_whole or in_header == :two_lines)
+    return
+  }
+
+  expect hours.map(hour => Int(hour.arrivals)) == [1, 2, 3]
+}
