@@ -23,6 +23,7 @@
 14. `--from-zero` changes no row that's printed without it, and the same hours are listed, with the same excess.
 15. No straight table that meets the cover is lower than the envelope somewhere and higher nowhere, stray counts aside.
 16. A stray hour with too many arrivals, which the cover can leave out, raises the other rows' average only by using up an allowed hour.
+17. No hour is ever read as part of a heading.
 
 ## Other rules
 ### The envelope
@@ -60,6 +61,7 @@
 - A count above 9,999 is refused. SPEC.md gives no limit, but the table needs a row for each arrival count.
 - Column names are matched in any case and order. A second `arrivals` or `departures` is refused, but other headings may repeat or be blank. Lines that are empty or hold only spaces are ignored, and so are spaces around a count or a name, quoted or not. That includes no-break and other Unicode spaces, except outside a cell's quotes. A blank count is refused, even if its whole row is commas.
 - A CR by itself in a row's quoted cell counts as a line break, since some programs end lines that way. A row that runs past its line is refused for that, whatever else is wrong with it. A quote that opens on a row's first line and never closes is reported as not closed.
+- A CR by itself is a line break in a heading too. A heading with a comma after a line break is refused for that, whatever else is wrong with the header, unless its quote never closes.
 - Warnings are written before the fit and the report. So a run that ends with 3, 4 or 141 still has them.
 - The order of the rows doesn't change the table.
 - `--cover` takes up to two decimal places. The number of hours that it allows above the table is rounded down.

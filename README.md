@@ -27,7 +27,7 @@ The table differs from the smooth curve by up to 0.9 departures.
 
 The input is a CSV file, or standard input, with a header and a row for each hour. It needs the columns `arrivals` and `departures`, which hold whole numbers from 0 to 9,999. Any other columns are printed as the hour's name.
 
-An hour is one line. If a quoted cell runs past the end of its line, as it does when `"` is used as a ditto mark, the file is refused, with the line on which that row begins. A name that really spans lines is refused too. A heading may span lines.
+An hour is one line. If a quoted cell runs past the end of its line, as it does when `"` is used as a ditto mark, the file is refused, with the line on which that row begins. A name that really spans lines is refused too. A heading may span lines, but can't have a comma anywhere after a line break, since that's how a stray quote in the header would swallow hours. Such a file is refused, with the line on which the header begins.
 
 `--cover` is the percentage of hours that have to be on or below the table. It's 99 by default, so up to 87 hours of a year may be above it, and none of a file with fewer than 100 hours.
 

@@ -21,6 +21,7 @@ pub type Problem =
   | not_utf8
   | not_csv(csv.ParseError)
   | missing_column(Text)
+  | row_in_heading(line: Int)
   | line_break(line: Int)
   | bad_count(line: Int, column: Text)
   | no_hours
@@ -30,6 +31,7 @@ pub fn Problem.message(self) -> Text {
     :not_utf8 => "the input isn't UTF-8 text"
     :not_csv(error) => "line {error.line}: {error.kind.message()}"
     :missing_column(column) => "the header has no column called {column}"
+    :row_in_heading(line) => "line {line}: a quoted heading has a comma after a line break"
     :line_break(line) => "line {line}: a quoted cell runs past the end of its line"
     :bad_count(line, column) => "line {line}: {column} must be a whole number from 0 to {max_count}"
     :no_hours => "the input has no hours"
@@ -90,7 +92,15 @@ fn read_rows(text: Str) -> List<Hour> {
   }
 
   var reader = csv.reader(text, ',')
-  _ = reader.next()  // Empty input leaves the row empty, so its columns are missing.
+
+  // Empty input leaves the row empty, so its columns are missing.
+  _ = reader.next() catch error {
+    // A stray quote may be closed by one that opens a later cell, and that cell isn't at fault.
+    check_headings(reader)
+    fail error
+  }
+
+  check_headings(reader)
   header = Header {
     size: reader.row.size,
     arrivals_at: find_column(reader, "arrivals"),
@@ -156,6 +166,16 @@ fn next_row(edit reader: csv.Reader) -> Bool {
   }
 
   has_row
+}
+
+// A heading may span lines, but a comma on a later one could be an hour's, after a stray quote.
+fn check_headings(reader: csv.Reader) {
+  for heading in reader.row {
+    if heading.bytes.find_where(byte => byte == '\n' or byte == '\r') is some(at)
+        and heading.bytes[at..].has(',') {
+      fail Problem.row_in_heading(reader.line)
+    }
+  }
 }
 
 // Finds a heading in the reader's current row.

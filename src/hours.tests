@@ -52,6 +52,31 @@ test "a heading may span lines, even blank ones, and they still have line number
   ]
 }
 
+test "a comma after a heading's line break is refused, before anything else that's wrong" {
+  end = each("\n", "\r\n", "\r", "\n \nb\n")
+  header = each(
+    "arrivals,departures,\"a{end},\"",
+    "\"a, b{end}c\"\", d\",arrivals,departures",
+    "\"a{end}b\",arrivals,departures, \"c{end}1,2\"",
+    "\"hour,arrivals,departures{end}a,1,2\"",
+    "arrivals,departures,\"a{end}1,2,\"fog\"",
+  )
+
+  expect parse("\n{header}\n3,4,5\n") fails :row_in_heading(2)
+}
+
+test "a header's other misplaced quotes are reported as such" {
+  expect parse("\"a\nb\"c,arrivals,departures\n") fails :not_csv(csv.ParseError {
+    line: 2,
+    kind: :text_after_quote,
+  })
+
+  expect parse("arrivals,departures,\"a\n1,2,b\n") fails :not_csv(csv.ParseError {
+    line: 1,
+    kind: :unclosed_quote,
+  })
+}
+
 test "a line break in any cell of a row is refused, before anything else that's wrong with it" {
   end = each("\n", "\r\n", "\n \n")
   row = each(
