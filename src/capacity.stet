@@ -84,15 +84,37 @@ pub fn allowed_above(total: Size, cover: Cover) -> Size {
   total * (10_000 - cover.units) / 10_000
 }
 
+// What `estimate` claims of a table, for this many hours `allowed` above it.
+spec fn obeys_rules(
+  envelope: Envelope,
+  hours: [Hour],
+  allowed: Int,
+  range: (Count, Count),
+) -> Bool {
+  (every hour in hours { envelope.has_row(hour.arrivals) })
+    and (any hour in hours { hour.arrivals == envelope.fewest_arrivals })
+    and (any hour in hours {
+      hour.arrivals == envelope.fewest_arrivals + envelope.departures.size - 1
+    })
+    and hours.count(hour => hour.departures > envelope.limit(hour.arrivals)) <= allowed
+    and hours.count(hour => hour.departures >= envelope.limit(hour.arrivals)) > allowed
+    and straight.is_unbeaten(envelope, hours, allowed, range.0, range.1)
+}
+
 // A stray hour with too many arrivals pulls up the end of a curve. So a table that's fitted without
 // such hours takes over, if its other rows are lower on average.
 fn lowest_capacity(hours: [Hour], allowed: Size, max_steps: Size) -> Capacity {
   require allowed < hours.size
+  claim if succeeds {
+    obeys_rules(result.envelope, hours, allowed, range_without_strays(hours))
+  }
 
   (first, last) = range_without_strays(hours)
   (fewest, most) = arrival_range(hours)
   var best = fit_capacity(hours, allowed, max_steps)
   for other in fits_without_strays(hours, allowed, max_steps) {
+    invariant obeys_rules(best.envelope, hours, allowed, (first, last))
+
     extended = other.envelope.extended(fewest, most)
     if is_lower_on_average(extended, best.envelope, arrival_counts(hours, first, last)) {
       covering = extended.lowest_covering(hours, allowed)
@@ -150,6 +172,9 @@ fn total(envelope: Envelope, counts: [Count]) -> Int { counts.sum(count => envel
 // Odd hours can bend a curve or hold its whole table up, so this keeps the lowest of a few tables.
 fn fit_capacity(hours: [Hour], allowed: Size, max_steps: Size) -> Capacity {
   require allowed < hours.size
+  claim if succeeds {
+    obeys_rules(result.envelope, hours, allowed, range_without_strays(hours))
+  }
 
   (first, last) = range_without_strays(hours)
   counts = arrival_counts(hours, first, last)

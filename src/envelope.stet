@@ -144,6 +144,10 @@ pub fn Envelope.extended(self, fewest: Count, most: Count) -> Envelope {
 // at `last` arrivals, and then stays level.
 pub fn Envelope.straight(self, last: Count, last_row: Int, step: Int) -> Envelope {
   require last_row >= 0, step >= 0
+  claim result.fewest_arrivals == @fewest_arrivals and result.departures.size == @departures.size
+  claim every at, row in result.departures {
+    row == last_row + step * max(last - @fewest_arrivals - at, 0)
+  }
 
   departures = List.filled_by(@departures.size, at => {
     last_row + step * max(last - @fewest_arrivals - at, 0)
@@ -172,6 +176,11 @@ pub fn Envelope.lowest_covering(self, hours: [Hour], allowed: Size) -> Envelope 
   // Every row moves by the same amount, except that none goes below zero.
   claim any lift: Int {
     every at, row in @departures { result.departures[at] == max(row + lift, 0) }
+  }
+
+  // It only moves up if it has to.
+  claim if hours.count(hour => hour.departures > @limit(hour.arrivals)) <= allowed {
+    every at, row in @departures { result.departures[at] <= row }
   }
 
   // One departure lower, it would leave too many above it.

@@ -3,8 +3,10 @@
 //
 // A table is straight from `first` to `last` arrivals, the counts that aren't stray. Outside those
 // it's extended like any other: it carries on its step toward fewer, and stays level toward more.
+part proofs/straight
+
 import ./envelope { Envelope }
-import ./hours { Count, Hour }
+import ./hours { Count, Hour, Point }
 
 // Whether no straight table that leaves at most `allowed` hours above it is lower than the envelope
 // in one of those rows and higher in none. A table of one row has no step.
@@ -30,10 +32,14 @@ spec fn hours_above(hours: [Hour], last: Count, last_row: Int, step: Int) -> Int
 }
 
 spec fn beats(envelope: Envelope, first: Count, last: Count, last_row: Int, step: Int) -> Bool {
+  is_under(envelope, first, last, last_row, step)
+    and any at in first..=last { last_row + step * (last - at) < envelope.limit(at) }
+}
+
+spec fn is_under(envelope: Envelope, first: Count, last: Count, last_row: Int, step: Int) -> Bool {
   envelope.has_row(first)
     and envelope.has_row(last)
-    and (every at in first..=last { last_row + step * (last - at) <= envelope.limit(at) })
-    and any at in first..=last { last_row + step * (last - at) < envelope.limit(at) }
+    and every at in first..=last { last_row + step * (last - at) <= envelope.limit(at) }
 }
 
 // Returns the lowest straight table that beats the envelope, or the envelope if none does.
@@ -46,29 +52,63 @@ pub fn straightened(
 ) -> Envelope {
   require first <= last, envelope.has_row(first), envelope.has_row(last)
   require allowed < hours.size, every hour in hours { envelope.has_row(hour.arrivals) }
+  require hours.count(hour => hour.departures > envelope.limit(hour.arrivals)) <= allowed
+  claim result.fewest_arrivals == envelope.fewest_arrivals
+  claim result.departures.size == envelope.departures.size
+  claim hours.count(hour => hour.departures > result.limit(hour.arrivals)) <= allowed
+  claim hours.count(hour => hour.departures >= result.limit(hour.arrivals)) > allowed
+  claim is_unbeaten(result, hours, allowed, first, last)
 
-  columns = departures_by_arrivals(hours)
+  // It promises no more than the envelope did, except in the rows for stray counts.
+  claim every at in first..=last { result.limit(at) <= envelope.limit(at) }
+
+  tally = Tally(hours)
   steepest = if first < last { envelope.limit(first) / (last - first) } else { 0 }
 
-  // The mean row of a straight table is halfway between its ends. So is that of any table that a
-  // straight one with the same ends doesn't rise above.
+  // Of two straight tables, the one whose ends add up to less is lower on average. And one that's
+  // under a convex table can't differ from it without having a lower end.
   var best = envelope
-  for step in 0..=steepest {
+  for step in 0..steepest + 1 {
+    invariant best.fewest_arrivals == envelope.fewest_arrivals
+    invariant best.departures.size == envelope.departures.size
+    invariant hours.count(hour => hour.departures > best.limit(hour.arrivals)) <= allowed
+    invariant every at in first..=last { best.limit(at) <= envelope.limit(at) }
+    invariant ends_are_lowest(
+      best.limit(first) + best.limit(last),
+      envelope,
+      hours,
+      allowed,
+      first,
+      last,
+      step,
+    )
+
     highest = highest_last_row(envelope, first, last, step)
-    last_row = lowest_last_row(columns, allowed, last, step, highest) else continue
+    last_row = lowest_last_row(tally, allowed, last, step, highest) else continue
     if 2 * last_row + step * (last - first) < best.limit(first) + best.limit(last) {
       best = envelope.straight(last, last_row, step)
     }
   }
 
   // One that ends at zero may cover more hours than it has to, and then it can go lower, and bend.
-  best.lowest_covering(hours, allowed)
+  lowered = best.lowest_covering(hours, allowed)
+  proof lowest_ends_are_unbeaten(lowered, envelope, hours, allowed, first, last, steepest + 1)
+  lowered
 }
 
 // Returns how high a straight table with this step can end, and be nowhere above the envelope.
 fn highest_last_row(envelope: Envelope, first: Count, last: Count, step: Int) -> Int {
+  require first <= last, envelope.has_row(first), envelope.has_row(last)
+  claim every last_row: Int {
+    is_under(envelope, first, last, last_row, step) == (last_row <= result)
+  }
+
   var highest = envelope.limit(last)
   for at in first..last {
+    invariant highest <= envelope.limit(last)
+    invariant every i in first..at { highest + step * (last - i) <= envelope.limit(i) }
+    invariant any i in first..=last { highest + step * (last - i) == envelope.limit(i) }
+
     highest = min(highest, envelope.limit(at) - step * (last - at))
   }
 
@@ -77,19 +117,23 @@ fn highest_last_row(envelope: Envelope, first: Count, last: Count, step: Int) ->
 
 // Returns how low a straight table with this step can end, from 0 to `highest`, and leave at most
 // `allowed` hours above it.
-fn lowest_last_row(
-  columns: Map<Count, List<Count>>,
-  allowed: Size,
-  last: Count,
-  step: Int,
-  highest: Int,
-) -> Int? {
-  if highest < 0 or count_above(columns, last, highest, step) > allowed { return none }
+fn lowest_last_row(tally: Tally, allowed: Size, last: Count, step: Int, highest: Int) -> Int? {
+  claim if result is some(found) {
+    0 <= found <= highest and hours_above(tally.hours, last, found, step) <= allowed
+  }
+
+  claim every last_row in 0..=highest {
+    if hours_above(tally.hours, last, last_row, step) <= allowed {
+      result is some(found) and found <= last_row
+    }
+  }
+
+  if highest < 0 or tally.count_above(last, highest, step) > allowed { return none }
 
   var too_low = -1, enough = highest
   while too_low + 1 < enough {
     middle = too_low + (enough - too_low) / 2
-    if count_above(columns, last, middle, step) <= allowed {
+    if tally.count_above(last, middle, step) <= allowed {
       enough = middle
     } else {
       too_low = middle
@@ -99,23 +143,57 @@ fn lowest_last_row(
   enough
 }
 
-// Sorts the departures at each arrival count. There may be thousands of steps to try, which is too
-// many to look at every hour for each.
-fn departures_by_arrivals(hours: [Hour]) -> Map<Count, List<Count>> {
-  var columns = Map<Count, List<Count>>()
-  for hour in hours {
-    columns.get_or_insert(hour.arrivals, []).push(hour.departures)
-  }
+// The departures at each arrival count, in rising order. There may be thousands of steps to try,
+// which is too many to look at every hour for each.
+type Tally { columns: Map<Count, List<Point>>, hours: ProofOnly<List<Hour>> }
+  claim every hour in @hours { @columns.has(hour.arrivals) }
+  claim every arrivals, column in @columns { is_column(column, @hours, arrivals) }
 
-  for _, edit column in columns { column.sort_by_int(departures => departures) }
-  columns
+spec fn is_column(column: [Point], hours: [Hour], arrivals: Count) -> Bool {
+  (every i in 0..column.size {
+    every j in 0..i { column[j].departures <= column[i].departures }
+  })
+    and every row: Int {
+      column.count(point => point.departures > row)
+        == hours.count(hour => hour.arrivals == arrivals and hour.departures > row)
+    }
 }
 
-fn count_above(columns: Map<Count, List<Count>>, last: Count, last_row: Int, step: Int) -> Int {
+fn Tally.new(hours: [Hour]) -> Tally {
+  claim result.hours == hours
+
+  var columns = Map<Count, List<Point>>()
+  groups = hours.map(hour => hour.point()).group_by(point => point.arrivals)
+  for arrivals, group in groups {
+    invariant every key, done in columns { is_column(done, hours, key) }
+    invariant every key, _ in groups { _rest.has(key) or columns.has(key) }
+
+    var column = group
+    column.sort_by_int(point => point.departures)
+    columns[arrivals] = column
+  }
+
+  Tally { columns, hours: proof_only(hours) }
+}
+
+fn Tally.count_above(self, last: Count, last_row: Int, step: Int) -> Int {
+  claim result == hours_above(@hours, last, last_row, step)
+
   var above = 0
-  for arrivals, column in columns {
+  for arrivals, column in @columns {
+    invariant above == @hours.count(
+      hour => not _rest.has(hour.arrivals)
+        and hour.departures > last_row + step * max(last - hour.arrivals, 0)
+    )
+
     row = last_row + step * max(last - arrivals, 0)
-    above += column.size - column.partition_point(departures => departures <= row)
+    covered = column.partition_point(point => point.departures <= row)
+    prove column[..covered].count(point => point.departures > row) == 0
+    prove column[covered..].count(point => point.departures > row) == column.size - covered
+    prove column.count(point => point.departures > row) == column.size - covered
+    prove column.size - covered
+      == @hours.count(hour => hour.arrivals == arrivals and hour.departures > row)
+    above += column.size - covered
   }
 
   above
