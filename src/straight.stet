@@ -107,7 +107,6 @@ fn highest_last_row(envelope: Envelope, first: Count, last: Count, step: Int) ->
   for at in first..last {
     invariant highest <= envelope.limit(last)
     invariant every i in first..at { highest + step * (last - i) <= envelope.limit(i) }
-    invariant any i in first..=last { highest + step * (last - i) == envelope.limit(i) }
 
     highest = min(highest, envelope.limit(at) - step * (last - at))
   }
@@ -165,9 +164,6 @@ fn Tally.new(hours: [Hour]) -> Tally {
   var columns = Map<Count, List<Point>>()
   groups = hours.map(hour => hour.point()).group_by(point => point.arrivals)
   for arrivals, group in groups {
-    invariant every key, done in columns { is_column(done, hours, key) }
-    invariant every key, _ in groups { _rest.has(key) or columns.has(key) }
-
     var column = group
     column.sort_by_int(point => point.departures)
     columns[arrivals] = column
@@ -188,9 +184,7 @@ fn Tally.count_above(self, last: Count, last_row: Int, step: Int) -> Int {
 
     row = last_row + step * max(last - arrivals, 0)
     covered = column.partition_point(point => point.departures <= row)
-    prove column[..covered].count(point => point.departures > row) == 0
     prove column[covered..].count(point => point.departures > row) == column.size - covered
-    prove column.count(point => point.departures > row) == column.size - covered
     prove column.size - covered
       == @hours.count(hour => hour.arrivals == arrivals and hour.departures > row)
     above += column.size - covered

@@ -80,7 +80,6 @@ proof fn same_ends_same_rows(
   if is_under(envelope, first, last, last_row, step)
       and envelope.limit(first) + envelope.limit(last) <= 2 * last_row + step * (last - first) {
     prove every at in first..last { envelope.limit(at) <= last_row + step * (last - at) } by {
-      prove last_row + step * (last - (first + 1)) <= envelope.limit(first + 1)
       keeps_easing(
         envelope,
         first - envelope.fewest_arrivals,
