@@ -112,7 +112,7 @@ fn lowest_capacity(hours: [Hour], allowed: Size, max_steps: Size) -> Capacity {
   (first, last) = range_without_strays(hours)
   (fewest, most) = arrival_range(hours)
   var best = fit_capacity(hours, allowed, max_steps)
-  for other in fits_without_strays(hours, allowed, max_steps) {
+  for other in fits_without_strays(hours, allowed, last, max_steps) {
     invariant obeys_rules(best.envelope, hours, allowed, (first, last))
 
     extended = other.envelope.extended(fewest, most)
@@ -128,21 +128,26 @@ fn lowest_capacity(hours: [Hour], allowed: Size, max_steps: Size) -> Capacity {
   best
 }
 
-// Returns tables that are fitted without the stray hours that have too many arrivals, or as many of
+// Returns tables that are fitted without the stray hours past `last` arrivals, or as many of
 // those as the cover can leave out. Each still meets the cover when it's carried on level.
-fn fits_without_strays(hours: [Hour], allowed: Size, max_steps: Size) -> List<Capacity> {
+fn fits_without_strays(
+  hours: [Hour],
+  allowed: Size,
+  last: Count,
+  max_steps: Size,
+) -> List<Capacity> {
   require allowed < hours.size
 
-  strays = strays_past_end(hours)
+  strays =
+    hours.filter(hour => hour.arrivals > last).sorted_by(hour => (-hour.departures, -hour.arrivals))
   spent = min(strays.size, allowed)
   if spent == 0 { return [] }
 
   // If the other hours' own table covers the strays, they needn't use up any allowed hours.
-  last = range_without_strays(hours).1
   usual = hours.filter(hour => hour.arrivals <= last)
   alone = fit_capacity(usual, min(allowed, usual.size - 1), max_steps)
   busy = strays.count(hour => hour.departures > alone.envelope.limit(last))
-  if busy == 0 and strays_past_end(usual).is_empty() { return [alone] }
+  if busy == 0 and range_without_strays(usual).1 == last { return [alone] }
 
   // Quiet strays could use up hours that are needed for freaks, so it tries keeping those too.
   var fits = List<Capacity>()
@@ -153,12 +158,6 @@ fn fits_without_strays(hours: [Hour], allowed: Size, max_steps: Size) -> List<Ca
   // With these gone, other counts may be stray.
   fits.push(lowest_capacity(usual + strays[spent..], allowed - spent, max_steps))
   fits
-}
-
-// Returns the stray hours that have too many arrivals, with the most departures first.
-fn strays_past_end(hours: [Hour]) -> List<Hour> {
-  last = range_without_strays(hours).1
-  hours.filter(hour => hour.arrivals > last).sorted_by(hour => (-hour.departures, -hour.arrivals))
 }
 
 // Whether `one` is lower on average, either at these `counts` or in all of the rows that they span.
