@@ -77,3 +77,18 @@ printf 'h8760,100,10\nh8761,9999,0\n' >> hours.csv
 check_report
 head -n 53 report | diff year -
 [ -s warnings ]
+
+# With two arrival counts and the most departures, there are thousands of straight tables to try.
+make_hours 876600 1 9999
+check_report
+
+# In a century on a straight limit, thousands of mistyped arrival counts raise no row.
+awk 'BEGIN {
+  print "hour,arrivals,departures"
+  for (hour = 0; hour < 876600; hour++) {
+    arrivals = hour % 41
+    printf "h%d,%d,%d\n", hour, hour % 113 ? arrivals : 100 + arrivals, 70 - arrivals
+  }
+}' > hours.csv
+check_report
+awk 'NR > 2 && NR <= 43 && $2 != 70 - $1 { exit 1 }' report
