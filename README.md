@@ -90,9 +90,13 @@ A table starts at the fewest arrivals in the input. `--from-zero` adds a row for
 2. The curve becomes a table of whole movements: the highest one under the rounded curve that never increases and has no negative second difference. It's extended to any stray counts.
 3. The table moves up or down to the lowest level that covers enough hours.
 
-A few odd hours can bend that curve or tilt its table. So if there are any, these steps are tried again without the freak hours, with the curve ending before a wide gap in the arrival counts, and with it reaching busy stray hours. The lowest table is kept. NOTES.md has the exact rules.
+A few odd hours can bend that curve or tilt its table. So if there are any, these steps are tried again without the freak hours, with the curve ending before a wide gap in the arrival counts, and with it reaching busy stray hours. The lowest table is kept.
 
-**Read the report's last line.** Such a table can only fall in whole steps that never grow, so it can't follow a slope such as half a departure per arrival, and may then overstate capacity by ten departures or so at its ends. Nor can a convex curve follow an airport whose capacity is level at first and then drops, which that line does not measure. Use `--frontier` for such an airport.
+A table is *straight* if it's level, or falls by the same whole step in every row. If a straight table meets the cover, and is lower than the fitted one somewhere and higher nowhere, the lowest such table is printed in its place. Rows for stray counts are left out of that comparison. Otherwise the envelope keeps its bend, and a lower cover can still raise some of its rows.
+
+A stray hour with too many arrivals, such as 40 typed for 4, may use up one of the hours that the cover allows. It costs the other rows nothing more on average, since the table without it is tried too. If the cover can't leave it out, it's covered like any other. **A slip that isn't stray can still raise rows.** That's one that lands near the other counts, any in a file of under 100 hours, or slips in more than 1% of the hours. NOTES.md has the exact rules.
+
+**Read the report's last line.** The envelope can only fall in whole steps that never grow, so it can't follow a slope such as half a departure per arrival. It then overstates capacity at its ends, and the error grows with the range of arrivals. A year whose departures are 70 − a/2, for arrivals a up to 60, gets 85 down to 55, where 70 down to 40 was flown. Nor can a convex curve follow an airport whose capacity is level at first and then drops, which that line does not measure. Use `--frontier` for such an airport.
 
 **A row with few hours or none may be above anything that was flown.** It follows the curve or its extension, and isn't marked. Rows for stray counts with few arrivals can be far above.
 
@@ -111,10 +115,11 @@ Of the envelope and the frontier alike:
 Of the envelope:
 - Its second differences are never negative.
 - It wouldn't cover that share if every row were one departure lower, so some hour reaches it.
+- No straight table that meets the cover is lower somewhere and higher nowhere, among the rows that aren't for stray counts. Which counts are stray is only tested.
 - Step 2 of the fit makes the highest table that's nowhere above the rounded curve, never increases and has no negative second difference. Extending it changes none of those rows.
 - Step 3 moves every row by the same amount, stopping at zero. So the printed table may well be above the curve.
 
-**It isn't proved that the envelope hugs the hours.** One hour has to reach it, but any other row may be too high, even above the busiest hour of all, and a lower table may cover the same hours. REVIEWS.md has examples. Fitting the curves, putting the steps together and keeping the lowest of the tables that were tried are only tested.
+**Beyond that, it isn't proved that the envelope hugs the hours.** A row may be too high, even above the busiest hour of all, and a lower table with a bend may cover the same hours. Fitting the curves, putting the steps together, keeping the lowest of the tables that were tried and what a stray hour costs are only tested.
 
 Of the frontier:
 - The hours are ranked by their leads as NOTES.md says, and just as many are set aside as the cover allows.
@@ -125,6 +130,7 @@ Of the frontier:
 
 Of reading and printing, this much is proved.
 - Every row that's found becomes an hour, in order, or else the run stops. None of its cells holds a line break. Reading the whole file, and finding its header, its rows and the right cells, are only tested.
+- No row is read under a heading that has a comma after a line break.
 - A count is the number in its cell. No count is refused that's in plain digits and at most 9,999.
 - The table is made from all of the hours that were read, as `--cover`, `--frontier` and `--from-zero` ask. The report is made from that table, a frontier's corners, and the whole list of hours above it.
 - Apart from `--help`, a run that exits with 0 has printed the whole report on standard output, and nothing else. One that makes no report prints nothing there.
@@ -138,7 +144,7 @@ Of the warnings, this much is proved.
 ## What's only tested
 - The wording and line numbers of the warnings, against a slow model on generated hours, and on up to a century of them. That a good run writes nothing else on standard error, and that the report and the exit code are the same if that's full or closed.
 - Splitting the CSV into rows and cells, the header, blank lines and spaces, line numbers and names. Generated files mix the layouts and the other columns, and have a bad row at any place.
-- That every line after the header that isn't blank is one hour, or else the run stops, on generated logs with ditto marks and other stray quotes.
+- That every line after the header that isn't blank is one hour, or else the run stops, on generated logs with ditto marks and other stray quotes. That no hour is read as part of a heading, with such quotes in the header too.
 - The frontier's report as text, including its corners' lines and names and its last two lines, against a slow model on generated hours. Its rows, corners and list are also checked on a million hours.
 - That the frontier follows a simulated airport whose capacity is level and then steep, and overstates none whose capacity doesn't sag by more than half a departure. That a few impossibly busy hours in a year don't become corners.
 - The envelope's report as text, including its last two lines. The tests read the printed report back, and check the table's rules, the list and the summary on generated hours. They check the table and the list for up to a century of hours.
@@ -148,6 +154,7 @@ Of the warnings, this much is proved.
 - That a level or straight limit, which the hours keep reaching at every arrival count, comes out as exactly that envelope.
 - Which counts are stray and which hours are freaks, and that they leave the envelope's other rows alone. In those years, at the default cover, one or ten quiet hours with stray counts move no row, and five impossibly busy ones move none by more than two.
 - That the same goes for shorter files, on generated cases. With up to three hours of 400 departures or more, which the cover can leave out, the mean row is at most 1.5 above the table that covers all of the others. Quiet hours at two far-off arrival counts, up to a tenth of the file, raise it by 1.5 at most.
+- That stray hours with too many arrivals raise the other rows' average only by using up an allowed hour each, on generated months with up to three. Several are measured together, and NOTES.md has an open question on that.
 - That the order of the rows doesn't change either table or the corners' counts, and the messages and exit codes for errors.
 
 ## What's checked on each run

@@ -138,6 +138,7 @@ fn fits_without_strays(
 ) -> List<Capacity> {
   require allowed < hours.size
 
+  // The table is level past `last`, so the strays with the most departures are the first above it.
   strays =
     hours.filter(hour => hour.arrivals > last).sorted_by(hour => (-hour.departures, -hour.arrivals))
   spent = min(strays.size, allowed)

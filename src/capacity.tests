@@ -56,6 +56,12 @@ test "a capacity that falls by a fraction gets the whole steps on either side of
   expect every_tenth_row(:steep) == [100, 80, 60, 45, 35, 25]  // Really 90 to 15.
 }
 
+test "the README's example of what whole steps cost" {
+  hours = hours_of(List.filled_by(8760, hour => (hour % 61, 70 - hour % 61 / 2)))
+  envelope = estimate(hours, 99).envelope
+  expect (envelope.limit(0), envelope.limit(60)) == (85, 55)
+}
+
 test "a capacity that's level and then steep gets a table that's nearly level" {
   // It's really 50, 50, 50, 50, 30, 10, but no convex table can bend that way.
   expect every_tenth_row(:level_then_steep) == [54, 49, 49, 49, 49, 49]
