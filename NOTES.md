@@ -2,7 +2,6 @@
 
 ## Open questions
 - **Is rule 16 meant for each of several strays in turn?** It's kept for a single one, and for several taken together, which cost no more than an allowed hour each. But a file with two can average a little higher than the same file with one and an allowed hour fewer, if the fit happened to do well with that one. In simulated months with two to seven strays, that was up to 5 in 100, by under one departure. Ruling it out would take a fit for every subset of the strays.
-- **Should `--from-zero` give a falling envelope level rows, at the cost of rule 2?** The ticket says that an added row repeats the first row. But SPEC.md says that second differences are never negative, and 20, 20 in front of 20, 17 makes one of -3. The ticket doesn't lift that rule, so it's kept: the added rows carry on the envelope's first step, as in 26, 23, 20, 17. Those are the lowest rows that the rule allows, but they can be far above anything that was flown. A level envelope and every frontier repeat the first row, as the ticket asks. If level rows matter more, SPEC.md and rule 2 need an exception for the added rows.
 
 ## Rules that must always hold
 "The table" is whichever one is printed: the envelope, or with `--frontier` the frontier.

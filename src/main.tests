@@ -1058,7 +1058,7 @@ test "nothing is added if an hour has no arrivals" with scenarios {
   })
 }
 
-// Rows of 20 would make a second difference of -3. See the open question in NOTES.md.
+// Rows of 20 would make a second difference of -3.
 test "from zero, an envelope that falls carries on its first step" with scenarios {
   stdout = morning_report.replace(
     "arrivals  departures\n",
