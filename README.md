@@ -154,7 +154,7 @@ Of the warnings, this much is proved.
 - That a level or straight limit, which the hours keep reaching at every arrival count, comes out as exactly that envelope.
 - Which counts are stray and which hours are freaks, and that they leave the envelope's other rows alone. In those years, at the default cover, one or ten quiet hours with stray counts move no row, and five impossibly busy ones move none by more than two.
 - That the same goes for shorter files, on generated cases. With up to three hours of 400 departures or more, which the cover can leave out, the mean row is at most 1.5 above the table that covers all of the others. Quiet hours at two far-off arrival counts, up to a tenth of the file, raise it by 1.5 at most.
-- That stray hours with too many arrivals raise the other rows' average only by using up an allowed hour each, on generated months with up to three. Several are measured together, and NOTES.md has an open question on that.
+- That stray hours with too many arrivals raise the other rows' average only by using up an allowed hour each, on generated months with up to three. Several are measured together.
 - That the order of the rows doesn't change either table or the corners' counts, and the messages and exit codes for errors.
 
 ## What's checked on each run
