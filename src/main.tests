@@ -55,6 +55,10 @@ test "an hour's name can't forge a row or drive the terminal" with scenarios {
 test "bad input prints no table, and says what's wrong" with scenarios {
   (input, message) = each(
     ("arrivals,departures\n1,2\n3,x\n", "line 3: departures must be a whole number from 0 to 9999"),
+    (
+      "hour,arrivals,departures\n06:00,2,9999\n\n07:00,10000,17\n",
+      "line 4: arrivals must be a whole number from 0 to 9999",
+    ),
     ("arrivals,departures\n1,\"2\n", "line 2: a quote isn't closed"),
     (
       "arrivals,departures\n \n1,2\n3\n",
@@ -138,6 +142,61 @@ test "a heading may span lines" with scenarios {
   })
 }
 
+test "a spreadsheet's export is read, and its other columns name the hours" with scenarios {
+  input = "\u{feff}Day, DEPARTURES ,time,Arrivals\r\n1 May,20,06:00,2\r\n"
+    + "1 May, \"20\" ,07:00,\u{a0}3\r\n\"1 May, fog\",25,08\u{1b}00,4\r\n1 May,15,,5\r\n"
+    + "1 May,9,10:00,6\r\n  \r\n"
+  stdout = """
+    Capacity frontier
+    arrivals  departures
+           2          20
+           3          20
+           4          17
+           5          15
+           6           9
+
+    Corners
+    line  arrivals  departures  hour
+       3         3          20  1 May 07:00
+       5         5          15  1 May
+       6         6           9  1 May 10:00
+
+    Hours above the frontier
+    line  arrivals  departures  frontier  excess  hour
+       4         4          25        17       8  1 May, fog 08\u{fffd}00
+
+    1 of 5 hours went above the frontier.
+    Most in an hour: arrivals 6, departures 20, together 23.
+
+    """
+
+  with_tool(() => {
+    expect run_command("- --frontier --cover 80", input: input) == CommandResult { stdout }
+  })
+}
+
+test "a file that's cut inside its last count is read as it stands" with scenarios {
+  with_tool(() => {
+    cut = run_command("--frontier", input: "arrivals,departures\n2,20\n3,17\n4,1")
+    expect cut.exit_code == 0 and cut.stderr == ""
+    expect printed_rows(cut.stdout.cut_text("\n\n").0) == [[2, 20], [3, 17], [4, 1]]
+  })
+}
+
+test "a row of totals is read as an hour" with scenarios {
+  with_tool(() => {
+    expect run_command("", input: concat([morning, "Total,45,125\n"])).stdout
+      .starts_with(table_of(2, List.filled(44, 125)))
+  })
+}
+
+test "--cover 0.99 means less than one percent, and gets no warning" with scenarios {
+  with_tool(() => {
+    ran = run_command("morning.csv --cover 0.99")
+    expect ran.stdout.contains("\n9 of 10 hours went") and ran.stderr == ""
+  })
+}
+
 test "input that isn't UTF-8 is refused" with scenarios {
   with_tool(() => {
     expect run_command("", input: concat([morning, [0xff], ",1,2\n"]))
@@ -148,7 +207,8 @@ test "input that isn't UTF-8 is refused" with scenarios {
 test "--cover takes two decimal places, and no more" with scenarios {
   with_tool(() => {
     expect run_command("morning.csv --cover 90.01").stdout.contains("\n0 of 10 hours went")
-    expect run_command("morning.csv --cover 90.001").exit_code == 2
+    refused = run_command("morning.csv --cover 90.001")
+    expect refused.exit_code == 2 and refused.stdout == "" and refused.stderr.contains("--cover")
   })
 }
 
@@ -371,10 +431,7 @@ test "a lower cover doesn't stop a straight table from falling" with scenarios {
 test "a mistyped arrival count is listed if the cover can leave it out, and else covered"
     with scenarios {
   rows: List<Int> = [18, 16, 15, 14, 13, 12, 11]
-  var input = "hour,arrivals,departures\n"
-  for hour in 0..120 { input.add("h{hour},{hour % 7},{rows[hour % 7]}\n") }
-  input.add("h120,40,13\n")
-
+  input = hours_on(0, rows, 120, [(40, 13)])
   stdout = table_of(0, rows + List.filled(34, 11)) + """
 
     Hours above the envelope
@@ -391,6 +448,63 @@ test "a mistyped arrival count is listed if the cover can leave it out, and else
     expect run_command("", input: input) == CommandResult { stdout, stderr }
     expect run_command("--cover 100", input: input).stdout
       .starts_with(table_of(0, rows[..4] + List.filled(37, 13)))
+  })
+}
+
+// Named hours that go round the `rows`, from `fewest` arrivals on, and then the `odd` ones.
+fn hours_on(fewest: Int, rows: [Int], size: Size, odd: [(Count, Count)]) -> Text {
+  var input = "hour,arrivals,departures\n"
+  for at in 0..size {
+    input.add("h{at},{fewest + at % rows.size},{rows[at % rows.size]}\n")
+  }
+
+  for at, (arrivals, departures) in odd { input.add("h{size + at},{arrivals},{departures}\n") }
+  input
+}
+
+test "the rows for a stray count with few arrivals carry on the first step" with scenarios {
+  input = hours_on(10, [20, 17, 15, 14, 13], 120, [(6, 0)])
+  stdout = report_of(6, [32, 29, 26, 23, 20, 17, 15, 14, 13], 121, "0.2")
+  with_tool(() => {
+    expect run_command("", input: input) == CommandResult { stdout }
+  })
+}
+
+test "a stray hour that the other hours' table covers uses up no allowed hour" with scenarios {
+  rows: List<Int> = [18, 16, 15, 14, 13, 12, 11]
+  stdout = table_of(0, rows + List.filled(6, 11)) + """
+
+    Hours above the envelope
+    line  arrivals  departures  envelope  excess  hour
+     123         3          19        14       5  h121
+
+    1 of 122 hours went above the envelope.
+    The table differs from the smooth curve by up to 0.8 departures.
+
+    """
+
+  with_tool(() => {
+    expect run_command("", input: hours_on(0, rows, 120, [(12, 5), (3, 19)]))
+      == CommandResult { stdout }
+  })
+}
+
+test "if the cover can leave out only one of two stray hours, it's the busier" with scenarios {
+  rows: List<Int> = [18, 16, 15, 14, 13, 12, 11]
+  stdout = table_of(0, rows + List.filled(8, 11)) + """
+
+    Hours above the envelope
+    line  arrivals  departures  envelope  excess  hour
+     213        12          13        11       2  h211
+
+    1 of 212 hours went above the envelope.
+    The table differs from the smooth curve by up to 0.3 departures.
+
+    """
+
+  with_tool(() => {
+    expect run_command("--cover 99.5", input: hours_on(0, rows, 210, [(14, 0), (12, 13)]))
+      == CommandResult { stdout }
   })
 }
 
