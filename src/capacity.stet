@@ -1,5 +1,6 @@
 // Goes from the hours to their table: fits a few curves, makes each whole, sets its level, and
 // keeps the lowest.
+import ./cover { Cover, allowed_above, is_enough }
 import ./envelope { Envelope }
 import ./exceedances
 import ./fit
@@ -7,9 +8,6 @@ import ./freaks
 import ./hours { Count, Hour }
 import ./newton
 import ./straight
-
-// The percentage of hours that have to be on or below the table.
-pub type Cover = Decimal(2) where 0 < it <= 100, "must be above 0 and at most 100"
 
 // `curve` has the smooth curve's height at each arrival count from `curve_start`. It may not reach
 // the envelope's ends, if those are far-off counts.
@@ -72,16 +70,6 @@ pub fn estimate(
   }
 
   lowest_capacity(hours, allowed_above(hours.size, cover), max_steps)
-}
-
-pub spec fn is_enough(covered: Int, total: Int, cover: Cover) -> Bool {
-  covered * 10_000 >= total * cover.units
-}
-
-pub fn allowed_above(total: Size, cover: Cover) -> Size {
-  claim is_enough(total - result, total, cover) and not is_enough(total - result - 1, total, cover)
-
-  total * (10_000 - cover.units) / 10_000
 }
 
 // What `estimate` claims of a table, for this many hours `allowed` above it.

@@ -379,9 +379,6 @@ test "one hour is its own table" {
   expect envelope.fewest_arrivals == arrivals and envelope.departures == [departures]
 }
 
-expect allowed_above(8760, 99) == 87 and allowed_above(8760, 100) == 0
-expect allowed_above(99, 99) == 0 and allowed_above(100, 99) == 1
-
 test "from zero, a level table stays level, and one that falls carries on its first step" {
   (rows, expected) = each<(List<Size>, List<Int>)>(
     ([7], [7, 7, 7]),

@@ -1,6 +1,7 @@
 // Goes from the hours to their frontier, a table that follows what was really flown.
-import ./capacity { Cover }
+import ./capacity
 import ./corners
+import ./cover { Cover, allowed_above, is_enough }
 import ./exceedances
 import ./hours { Count, Hour, Point }
 import ./leads
@@ -40,8 +41,7 @@ pub fn find(hours: [Hour], cover: Cover) -> Frontier {
     }
   }
 
-  spec kept_hours =
-    leads.kept(hours.map(hour => hour.point()), capacity.allowed_above(hours.size, cover))
+  spec kept_hours = leads.kept(hours.map(hour => hour.point()), allowed_above(hours.size, cover))
 
   // The corners are those of the kept hours, and each row follows the line through them.
   claim corners.is_taut(line_of(hours, result.corners), kept_hours)
@@ -54,7 +54,7 @@ pub fn find(hours: [Hour], cover: Cover) -> Frontier {
   // No kept hour is above it, so it meets the cover.
   claim every point in kept_hours { not result.is_exceeded(point.arrivals, point.departures) }
 
-  claim capacity.is_enough(
+  claim is_enough(
     hours.size - hours.count(hour => result.is_exceeded(hour.arrivals, hour.departures)),
     hours.size,
     cover,
@@ -66,7 +66,7 @@ pub fn find(hours: [Hour], cover: Cover) -> Frontier {
   }
 
   points = hours.map(hour => hour.point())
-  allowed = capacity.allowed_above(hours.size, cover)
+  allowed = allowed_above(hours.size, cover)
   kept = leads.kept(points, allowed)
   line = corners.find(kept)
   (fewest, most) = capacity.arrival_range(hours)

@@ -2,7 +2,8 @@
 import cli
 import io
 import system
-import ./capacity { Cover }
+import ./capacity
+import ./cover { Cover }
 import ./doubts
 import ./frontier
 import ./hours { Hour }
