@@ -7,7 +7,9 @@ import ./fit
 import ./freaks
 import ./hours { Count, Hour }
 import ./newton
+import ./span { Span }
 import ./straight
+import ./strays
 
 // `curve` has the smooth curve's height at each arrival count from `curve_start`. It may not reach
 // the envelope's ends, if those are far-off counts.
@@ -64,8 +66,7 @@ pub fn estimate(
       result.envelope,
       hours,
       allowed_above(hours.size, cover),
-      range_without_strays(hours).0,
-      range_without_strays(hours).1,
+      strays.usual_span(hours),
     )
   }
 
@@ -73,12 +74,7 @@ pub fn estimate(
 }
 
 // What `estimate` claims of a table, for this many hours `allowed` above it.
-spec fn obeys_rules(
-  envelope: Envelope,
-  hours: [Hour],
-  allowed: Int,
-  range: (Count, Count),
-) -> Bool {
+spec fn obeys_rules(envelope: Envelope, hours: [Hour], allowed: Int, usual: Span) -> Bool {
   (every hour in hours { envelope.has_row(hour.arrivals) })
     and (any hour in hours { hour.arrivals == envelope.fewest_arrivals })
     and (any hour in hours {
@@ -86,7 +82,7 @@ spec fn obeys_rules(
     })
     and hours.count(hour => hour.departures > envelope.limit(hour.arrivals)) <= allowed
     and hours.count(hour => hour.departures >= envelope.limit(hour.arrivals)) > allowed
-    and straight.is_unbeaten(envelope, hours, allowed, range.0, range.1)
+    and straight.is_unbeaten(envelope, hours, allowed, usual)
 }
 
 // A stray hour with too many arrivals pulls up the end of a curve. So a table that's fitted without
@@ -94,65 +90,63 @@ spec fn obeys_rules(
 fn lowest_capacity(hours: [Hour], allowed: Size, max_steps: Size) -> Capacity {
   require allowed < hours.size
   claim if succeeds {
-    obeys_rules(result.envelope, hours, allowed, range_without_strays(hours))
+    obeys_rules(result.envelope, hours, allowed, strays.usual_span(hours))
   }
 
-  (first, last) = range_without_strays(hours)
-  (fewest, most) = arrival_range(hours)
+  usual = strays.usual_span(hours)
+  all = Span.of_hours(hours)
   var best = fit_capacity(hours, allowed, max_steps)
-  for other in fits_without_strays(hours, allowed, last, max_steps) {
-    invariant obeys_rules(best.envelope, hours, allowed, (first, last))
+  for other in fits_without_strays(hours, allowed, usual, max_steps) {
+    invariant obeys_rules(best.envelope, hours, allowed, usual)
 
-    extended = other.envelope.extended(fewest, most)
-    if is_lower_on_average(extended, best.envelope, arrival_counts(hours, first, last)) {
+    extended = other.envelope.extended(all)
+    if is_lower_on_average(extended, best.envelope, hours, usual) {
       covering = extended.lowest_covering(hours, allowed)
-      best = Capacity {
-        ..other,
-        envelope: straight.straightened(covering, hours, allowed, first, last),
-      }
+      best = Capacity { ..other, envelope: straight.straightened(covering, hours, allowed, usual) }
     }
   }
 
   best
 }
 
-// Returns tables that are fitted without the stray hours past `last` arrivals, or as many of
+// Returns tables that are fitted without the stray hours past the `usual` counts, or as many of
 // those as the cover can leave out. Each still meets the cover when it's carried on level.
 fn fits_without_strays(
   hours: [Hour],
   allowed: Size,
-  last: Count,
+  usual: Span,
   max_steps: Size,
 ) -> List<Capacity> {
   require allowed < hours.size
 
-  // The table is level past `last`, so the strays with the most departures are the first above it.
-  strays =
-    hours.filter(hour => hour.arrivals > last).sorted_by(hour => (-hour.departures, -hour.arrivals))
-  spent = min(strays.size, allowed)
+  // The table is level past the usual counts, so the strays with the most departures are the first
+  // above it.
+  far = hours
+    .filter(hour => hour.arrivals > usual.last)
+    .sorted_by(hour => (-hour.departures, -hour.arrivals))
+  spent = min(far.size, allowed)
   if spent == 0 { return [] }
 
   // If the other hours' own table covers the strays, they needn't use up any allowed hours.
-  usual = hours.filter(hour => hour.arrivals <= last)
-  alone = fit_capacity(usual, min(allowed, usual.size - 1), max_steps)
-  busy = strays.count(hour => hour.departures > alone.envelope.limit(last))
-  if busy == 0 and range_without_strays(usual).1 == last { return [alone] }
+  others = hours.filter(hour => hour.arrivals <= usual.last)
+  alone = fit_capacity(others, min(allowed, others.size - 1), max_steps)
+  busy = far.count(hour => hour.departures > alone.envelope.limit(usual.last))
+  if busy == 0 and strays.usual_span(others).last == usual.last { return [alone] }
 
   // Quiet strays could use up hours that are needed for freaks, so it tries keeping those too.
   var fits = List<Capacity>()
   if 0 < busy < spent {
-    fits.push(fit_capacity(usual + strays[busy..], allowed - busy, max_steps))
+    fits.push(fit_capacity(others + far[busy..], allowed - busy, max_steps))
   }
 
   // With these gone, other counts may be stray.
-  fits.push(lowest_capacity(usual + strays[spent..], allowed - spent, max_steps))
+  fits.push(lowest_capacity(others + far[spent..], allowed - spent, max_steps))
   fits
 }
 
-// Whether `one` is lower on average, either at these `counts` or in all of the rows that they span.
-fn is_lower_on_average(one: Envelope, other: Envelope, counts: [Count]) -> Bool {
-  spanned = List<Count>.filled_by(counts[counts.size - 1] - counts[0] + 1, at => counts[0] + at)
-  total(one, counts) < total(other, counts) or total(one, spanned) < total(other, spanned)
+// Whether `one` is lower on average, either in the `usual` rows that have hours or in all of them.
+fn is_lower_on_average(one: Envelope, other: Envelope, hours: [Hour], usual: Span) -> Bool {
+  [usual.counts_in(hours), usual.counts()].any(counts => total(one, counts) < total(other, counts))
 }
 
 fn total(envelope: Envelope, counts: [Count]) -> Int { counts.sum(count => envelope.limit(count)) }
@@ -161,17 +155,17 @@ fn total(envelope: Envelope, counts: [Count]) -> Int { counts.sum(count => envel
 fn fit_capacity(hours: [Hour], allowed: Size, max_steps: Size) -> Capacity {
   require allowed < hours.size
   claim if succeeds {
-    obeys_rules(result.envelope, hours, allowed, range_without_strays(hours))
+    obeys_rules(result.envelope, hours, allowed, strays.usual_span(hours))
   }
 
-  (first, last) = range_without_strays(hours)
-  counts = arrival_counts(hours, first, last)
-  candidates = fit_candidates(hours, allowed, counts, max_steps)
+  usual = strays.usual_span(hours)
+  counts = usual.counts_in(hours)
+  candidates = fit_candidates(hours, allowed, usual, max_steps)
   best = candidates.min_by(candidate => total(candidate.envelope_for(hours, allowed), counts))
     else panic("there is a candidate")
 
   Capacity {
-    envelope: straight.straightened(best.envelope_for(hours, allowed), hours, allowed, first, last),
+    envelope: straight.straightened(best.envelope_for(hours, allowed), hours, allowed, usual),
     curve_start: best.start,
     curve: best.curve,
   }
@@ -180,33 +174,26 @@ fn fit_capacity(hours: [Hour], allowed: Size, max_steps: Size) -> Capacity {
 // A smooth curve's height at each arrival count from `start`.
 type Candidate { start: Count, curve: List<F64> }
 
-// Returns the curves that are worth trying, with the plainest first. `counts` are the arrival
-// counts that aren't stray.
-fn fit_candidates(
-  hours: [Hour],
-  allowed: Size,
-  counts: [Count],
-  max_steps: Size,
-) -> List<Candidate> {
-  (first, last) = (counts[0], counts[counts.size - 1])
-
+// Returns the curves that are worth trying, with the plainest first.
+fn fit_candidates(hours: [Hour], allowed: Size, usual: Span, max_steps: Size) -> List<Candidate> {
   // A few hours can't bend a curve that leaves a quarter of them above it.
-  rough = fit.fit_curve(hours, hours.size / 4, first, last, max_steps)
-  calmed = freaks.set_aside(hours, allowed, first, rough)
+  rough = fit.fit_curve(hours, hours.size / 4, usual, max_steps)
+  calmed = freaks.set_aside(hours, allowed, usual.first, rough)
 
   // If the table has to cover busy hours with stray counts, it's better bent than lifted whole.
-  var starts: List<Count> = [first]
-  if hours.any(hour => hour.arrivals < first and F64(hour.departures) > rough[0]) {
-    starts.push(arrival_range(hours).0)
+  var starts: List<Count> = [usual.first]
+  if hours.any(hour => hour.arrivals < usual.first and F64(hour.departures) > rough[0]) {
+    starts.push(Span.of_hours(hours).first)
   }
 
   var candidates = List<Candidate>()
   for start in starts {
-    for end in ends(hours, counts) {
-      plain = fit.fit_curve(hours, allowed, start, end, max_steps)
+    for end in ends(hours, usual) {
+      span = Span { first: start, last: end }
+      plain = fit.fit_curve(hours, allowed, span, max_steps)
       candidates.push(Candidate { start, curve: plain })
       if calmed is some(sample) {
-        curve = fit.fit_curve(sample.hours, sample.allowed, start, end, max_steps)
+        curve = fit.fit_curve(sample.hours, sample.allowed, span, max_steps)
         candidates.push(Candidate { start, curve })
       }
     }
@@ -215,13 +202,14 @@ fn fit_candidates(
   candidates
 }
 
-// Returns where a curve might end: at the last count, or before a wide gap. A gentle slope across a
-// gap becomes whole steps at the start of the table, which tilt the rows that have hours.
-fn ends(hours: [Hour], counts: [Count]) -> List<Count> {
-  var found: List<Count> = [counts[counts.size - 1]]
+// Returns where a curve might end: at the last usual count, or before a wide gap. A gentle slope
+// across a gap becomes whole steps at the start of the table, which tilt the rows that have hours.
+fn ends(hours: [Hour], usual: Span) -> List<Count> {
+  counts = usual.counts_in(hours)
+  var found: List<Count> = [usual.last]
   for at in reverse 1..counts.size {
     before = counts[at - 1]
-    if counts[at] - before <= widest_gap(before - counts[0]) { continue }
+    if counts[at] - before <= strays.widest_gap(before - usual.first) { continue }
 
     // Past more than a tenth of the hours, it could be the gap between the nights and the days.
     if hours.count(hour => hour.arrivals > before) > hours.size / 10 { break }
@@ -231,41 +219,10 @@ fn ends(hours: [Hour], counts: [Count]) -> List<Count> {
   found
 }
 
-// The most that neighboring arrival counts can differ without being cut off from each other, beside
-// counts that span this range.
-fn widest_gap(range: Int) -> Int { range / 8 + 1 }
-
 // Makes the curve whole, gives every hour a row, and sets the level.
 fn Candidate.envelope_for(self, hours: [Hour], allowed: Size) -> Envelope {
-  (fewest, most) = arrival_range(hours)
-  Envelope.under(@start, @curve.map(whole)).extended(fewest, most).lowest_covering(hours, allowed)
-}
-
-pub fn arrival_range(hours: [Hour]) -> (Count, Count) {
-  fewest = hours.min_by(hour => hour.arrivals) else panic("there is an hour")
-  most = hours.max_by(hour => hour.arrivals) else panic("there is an hour")
-  (fewest.arrivals, most.arrivals)
-}
-
-// Returns the arrival counts to fit the curve between. A stray count would stretch it over rows
-// that have no hours, and the table's whole steps would follow it there, and tilt all of the other
-// rows.
-//
-// A count is stray if it's among the outer hundredth of the hours, and a wide gap cuts it off.
-fn range_without_strays(hours: [Hour]) -> (Count, Count) {
-  var counts = hours.map(hour => hour.arrivals)
-  counts.sort_by_int(count => count)
-
-  var first = counts.size / 100, last = counts.size - 1 - first
-  widest = widest_gap(counts[last] - counts[first])
-  while first > 0 and counts[first] - counts[first - 1] <= widest { first -= 1 }
-  while last + 1 < counts.size and counts[last + 1] - counts[last] <= widest { last += 1 }
-  (counts[first], counts[last])
-}
-
-// Returns the arrival counts from `first` to `last` that occur, once each and in rising order.
-fn arrival_counts(hours: [Hour], first: Count, last: Count) -> List<Count> {
-  Set.of(hours.map(hour => hour.arrivals)).keys().filter(count => first <= count <= last).sorted()
+  all = Span.of_hours(hours)
+  Envelope.under(@start, @curve.map(whole)).extended(all).lowest_covering(hours, allowed)
 }
 
 fn whole(height: F64) -> Size {
@@ -290,7 +247,7 @@ pub fn Capacity.from_zero(self) -> Capacity {
   }
 
   most = @envelope.fewest_arrivals + @envelope.departures.size - 1
-  Capacity { ..self, envelope: @envelope.extended(0, most) }
+  Capacity { ..self, envelope: @envelope.extended(Span { first: 0, last: most }) }
 }
 
 // Returns the most that the table differs from the smooth curve, anywhere along that curve.

@@ -100,7 +100,7 @@ test "on average, a row is within one departure of the best table that a search 
 // are lower somewhere and higher nowhere don't meet the cover.
 fn check_unbeaten(hours: [Hour], cover: Cover) {
   envelope = estimate(hours, cover).envelope
-  (first, last) = range_without_strays(hours)
+  Span { first, last } = strays.usual_span(hours)
   rows = List.filled_by(last - first + 1, at => envelope.limit(first + at))
   for step in 0..=if first == last { 0 } else { rows[0] / (last - first) } {
     for top in step * (last - first)..=rows[0] {
@@ -127,12 +127,12 @@ test "no straight table that meets the cover is lower somewhere and higher nowhe
 test "nor is one in a month at any airport, with stray counts on either side" (
   airport: Airport,
   month: u8,
-  strays: [(u8, u8)?; 4],
+  drawn: [(u8, u8)?; 4],
   cover: Cover,
 ) {
   set_time_limit(120s)
   days = airport.year()[24 * Int(month)..][..720].filter(hour => hour.arrivals >= 20)
-  odd = strays.filter_map(stray => stray).map(stray => (Count(stray.0 % 100), Count(stray.1 % 100)))
+  odd = drawn.filter_map(stray => stray).map(stray => (Count(stray.0 % 100), Count(stray.1 % 100)))
   check_unbeaten(days + hours_of(odd), each(cover, 99, 100))
 }
 
@@ -257,8 +257,7 @@ type FarOff = Int where 60 <= it <= 999
 // carried on level, is one answer.
 fn check_quiet_ignored(usual: [Hour], quiet: [(Count, Count)], cover: Cover) {
   hours = usual + hours_of(quiet)
-  (fewest, most) = arrival_range(hours)
-  without = estimate(usual, cover).envelope.extended(fewest, most)
+  without = estimate(usual, cover).envelope.extended(Span.of_hours(hours))
   expect mean_row(estimate(hours, cover).envelope, hours) <= mean_row(without, hours) + 1.5
 }
 
@@ -284,17 +283,17 @@ fn envelope_allowing(hours: [Hour], allowed: Size) -> Envelope {
   estimate(hours, cover).envelope
 }
 
-// Expects that the `strays` raise the mean of the other rows only by using up allowed hours, and
+// Expects that the `far` hours raise the mean of the other rows only by using up allowed hours, and
 // not at all if the table without them covers them. That goes for all of those rows, and for just
 // the ones that have hours.
-fn check_strays_cost(usual: [Hour], strays: [(Count, Count)], allowed: Size) {
-  (fewest, most) = arrival_range(usual)
-  hours = usual + hours_of(strays)
-  expect range_without_strays(hours) == (fewest, most)
+fn check_strays_cost(usual: [Hour], far: [(Count, Count)], allowed: Size) {
+  span = Span.of_hours(usual)
+  hours = usual + hours_of(far)
+  expect strays.usual_span(hours) == span
 
   var without = envelope_allowing(usual, allowed)
-  if strays.any(stray => stray.1 > without.limit(most)) {
-    without = envelope_allowing(usual, allowed - strays.size)
+  if far.any(stray => stray.1 > without.limit(span.last)) {
+    without = envelope_allowing(usual, allowed - far.size)
   }
 
   envelope = envelope_allowing(hours, allowed)
@@ -314,8 +313,8 @@ test "stray hours with too many arrivals cost the other rows no more than an all
   set_time_limit(120s)
   month = airport.year()[24 * Int(day)..][..720]
   usual = month.filter(hour => not has_gaps or hour.arrivals % 10 < 7)
-  strays = slips.map(slip => (Count(slip.0), Count(slip.1 % 70)))
-  check_strays_cost(usual, strays, strays.size + spare)
+  far = slips.map(slip => (Count(slip.0), Count(slip.1 % 70)))
+  check_strays_cost(usual, far, far.size + spare)
 }
 
 test "a busy stray is left out beside other odd hours" {
@@ -343,23 +342,11 @@ test "odd hours that the generated tests have found" {
   check_freaks_ignored(days, days, [(0, 400)], 99.9)
 }
 
-// Returns the range that's fitted, for 100 hours with 20 arrivals, 100 with 60, and these others.
-fn range_with(others: [Count]) -> (Count, Count) {
-  usual = List.filled(100, 20) + List.filled(100, 60)
-  range_without_strays(hours_of(others.map(count => (count, 0)) + usual.map(count => (count, 0))))
-}
-
-test "a count is only stray if it's both rare and cut off by a wide gap" {
-  expect range_with([14, 66]) == (14, 66) and range_with([13, 67]) == (20, 60)
-  expect range_with([8, 14, 66, 72]) == (8, 72) and range_with([7, 14, 66, 73]) == (14, 66)
-  expect range_with([0, 0, 99, 99]) == (20, 60) and range_with([0, 0, 0, 99, 99, 99]) == (0, 99)
-}
-
 // Returns where a curve might end, for 20 hours with 10 arrivals, 20 with 50, and these others.
 fn ends_with(others: [Count]) -> List<Count> {
   arrivals = List<Count>.filled(20, 10) + List.filled(20, 50) + others
   hours = hours_of(arrivals.map(count => (count, 0)))
-  ends(hours, arrival_counts(hours, 0, 9999))
+  ends(hours, Span.of_hours(hours))
 }
 
 test "a curve may end before a wide gap, unless that cuts off over a tenth of the hours" {

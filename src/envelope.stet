@@ -1,6 +1,7 @@
 // The table of the most departures that go with each number of arrivals, in whole movements.
 import ./exceedances { Exceedance }
 import ./hours { Count, Hour, max_count }
+import ./span { Span }
 
 // `departures` has a row for each arrival count, starting at `fewest_arrivals`.
 pub type Envelope { pub readonly fewest_arrivals: Count, pub readonly departures: List<Int> }
@@ -120,16 +121,18 @@ proof fn keeps_rising(envelope: Envelope, from: Int, to: Int, step: Int) {
   if from < to { keeps_rising(envelope, from + 1, to, step) }
 }
 
-// Adds rows so that the table runs from `fewest` arrivals to `most`. It carries on its first step
-// toward fewer arrivals, which is the least that keeps it convex, and stays level toward more.
-pub fn Envelope.extended(self, fewest: Count, most: Count) -> Envelope {
-  require fewest <= @fewest_arrivals, @fewest_arrivals + @departures.size - 1 <= most
-  claim result.fewest_arrivals == fewest and result.departures.size == most - fewest + 1
-  claim every at, row in @departures { result.departures[@fewest_arrivals - fewest + at] == row }
+// Adds rows so that the table runs over all of the `span`. It carries on its first step toward
+// fewer arrivals, which is the least that keeps it convex, and stays level toward more.
+pub fn Envelope.extended(self, span: Span) -> Envelope {
+  require span.first <= @fewest_arrivals, @fewest_arrivals + @departures.size - 1 <= span.last
+  claim result.fewest_arrivals == span.first and result.departures.size == span.size()
+  claim every at, row in @departures {
+    result.departures[@fewest_arrivals - span.first + at] == row
+  }
 
   first_step = if @departures.size > 1 { @departures[0] - @departures[1] } else { 0 }
-  departures = List.filled_by(most - fewest + 1, row => {
-    at = fewest + row - @fewest_arrivals
+  departures = List.filled_by(span.size(), row => {
+    at = span.first + row - @fewest_arrivals
     if at < 0 {
       @departures[0] - at * first_step
     } else {
@@ -137,7 +140,7 @@ pub fn Envelope.extended(self, fewest: Count, most: Count) -> Envelope {
     }
   })
 
-  Envelope { fewest_arrivals: fewest, departures }
+  Envelope { fewest_arrivals: span.first, departures }
 }
 
 // Returns a table for the same arrival counts that falls by `step` a row until it has `last_row`,

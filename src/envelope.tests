@@ -1,4 +1,4 @@
-import ./helpers { hours_of }
+import ./helpers { hours_of, span_of }
 
 fn rows_under(heights: [Size]) -> List<Int> { Envelope.under(0, heights).departures }
 
@@ -28,9 +28,9 @@ test "matches the best of every line with a whole slope" (first: u8, rest: List<
 }
 
 test "an extended table carries on its first step, and stays level after its last row" {
-  extended = Envelope.under(5, [10, 8, 7]).extended(3, 9)
+  extended = Envelope.under(5, [10, 8, 7]).extended(span_of(3, 9))
   expect extended.fewest_arrivals == 3 and extended.departures == [14, 12, 10, 8, 7, 7, 7]
-  expect Envelope.under(5, [7]).extended(4, 6).departures == [7, 7, 7]
+  expect Envelope.under(5, [7]).extended(span_of(4, 6)).departures == [7, 7, 7]
 }
 
 test "hours above the table are found in order, and those on it aren't" {

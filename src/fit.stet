@@ -8,6 +8,7 @@ import extra/dual { Dual }
 import ./curve { Basis, Shape, soft_ramp, term_count }
 import ./hours { Count, Hour }
 import ./newton { SecondOrder }
+import ./span { Span }
 
 // How many departures the penalty's corner is rounded over, by the end of the fit. A crowd of n
 // equal hours holds the curve about `final_softness * ln(2 * n)` above them. That has to stay under
@@ -17,22 +18,21 @@ const final_softness = 0.03
 // The hours that share an arrival count.
 type Column { terms: [F64; term_count], hours_by_departures: Map<Count, Int> }
 
-// Returns the curve's height at each arrival count from `fewest` to `most`. It leaves about
-// `allowed` hours above it.
+// Returns the curve's height at each arrival count in the `span`. It leaves about `allowed` hours
+// above it.
 //
-// An hour with more arrivals counts as having `most`, since its departures would go with those too.
-// One with fewer says nothing about this range, and is left out.
+// An hour with more arrivals counts as being at the span's end, since its departures would go with
+// those too. One with fewer says nothing about the span, and is left out.
 pub fn fit_curve(
   hours: [Hour],
   allowed: Size,
-  fewest: Count,
-  most: Count,
+  span: Span,
   max_steps: Size = newton.default_max_steps,
 ) -> List<F64> {
-  require allowed < hours.size, fewest <= most
-  claim if succeeds { result.size == most - fewest + 1 }
+  require allowed < hours.size
+  claim if succeeds { result.size == span.size() }
 
-  tallies = tally(hours, fewest, most)
+  tallies = tally(hours, span)
   basis = Basis(tallies.keys().sorted())
   columns = tallies.map((arrivals, hours_by_departures) => Column {
     terms: basis.terms(arrivals),
@@ -43,7 +43,7 @@ pub fn fit_curve(
   shape = fit_shape(columns, penalty: 1.0 / (F64(allowed) + 0.5), max_steps: max_steps)
 
   var heights = List<F64>()
-  for arrivals in fewest..=most {
+  for arrivals in span.first..=span.last {
     heights.push(curve.height(shape.weights, basis.terms(arrivals)))
   }
 
@@ -52,11 +52,11 @@ pub fn fit_curve(
 
 // Counts the hours by arrivals and then by departures. Sorting first means that the order of the
 // input can't change the order of any sum, and so the rounding.
-fn tally(hours: [Hour], fewest: Count, most: Count) -> Map<Count, Map<Count, Int>> {
+fn tally(hours: [Hour], span: Span) -> Map<Count, Map<Count, Int>> {
   var tallies = Map<Count, Map<Count, Int>>()
   for (arrivals, departures) in hours.map(hour => (hour.arrivals, hour.departures)).sorted() {
-    if arrivals < fewest { continue }
-    tallies.get_or_insert(min(arrivals, most), Map()).increment(departures)
+    if arrivals < span.first { continue }
+    tallies.get_or_insert(min(arrivals, span.last), Map()).increment(departures)
   }
 
   tallies

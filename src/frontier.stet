@@ -1,10 +1,10 @@
 // Goes from the hours to their frontier, a table that follows what was really flown.
-import ./capacity
 import ./corners
 import ./cover { Cover, allowed_above, is_enough }
 import ./exceedances
 import ./hours { Count, Hour, Point }
 import ./leads
+import ./span { Span }
 
 // The three limits that an airport declares, each the greatest among the kept hours.
 pub data Limits { arrivals: Count, departures: Count, together: Int }
@@ -69,21 +69,21 @@ pub fn find(hours: [Hour], cover: Cover) -> Frontier {
   allowed = allowed_above(hours.size, cover)
   kept = leads.kept(points, allowed)
   line = corners.find(kept)
-  (fewest, most) = capacity.arrival_range(hours)
-  departures = rows_under(line, fewest, most)
+  all = Span.of_hours(hours)
+  departures = rows_under(line, all)
   positions: List<Size> =
     line.map(corner => points.find(corner) else panic("a corner is a real hour"))
   prove line_of(hours, positions) == line
   frontier = Frontier {
-    fewest_arrivals: fewest,
+    fewest_arrivals: all.first,
     departures,
     corners: positions,
     limits: limits_of(kept),
   }
 
   prove every point in kept { not frontier.is_exceeded(point.arrivals, point.departures) } by {
-    prove fewest <= point.arrivals <= most
-    corners.row_covers(line, kept, point, frontier.departures[point.arrivals - fewest])
+    prove all.first <= point.arrivals <= all.last
+    corners.row_covers(line, kept, point, frontier.departures[point.arrivals - all.first])
   }
 
   proof leads.few_are_left_out(
@@ -119,21 +119,20 @@ spec fn Frontier.is_exceeded(self, arrivals: Int, departures: Int) -> Bool {
   not (0 <= at < @departures.size and departures <= @departures[at])
 }
 
-fn rows_under(line: [Point], fewest: Count, most: Count) -> List<Int> {
-  require fewest <= most
+fn rows_under(line: [Point], span: Span) -> List<Int> {
   proved require line.size > 0 and corners.falls(line)
-  claim result.size == most - fewest + 1
-  claim every at, row in result { corners.is_row(line, fewest + at, row) }
+  claim result.size == span.size()
+  claim every at, row in result { corners.is_row(line, span.first + at, row) }
   claim every row in result { 0 <= row <= line[0].departures }
   claim every i in 1..result.size { result[i] <= result[i - 1] }
 
-  rows = List.filled_by(most - fewest + 1, at => corners.height(line, fewest + at))
+  rows = List.filled_by(span.size(), at => corners.height(line, span.first + at))
   prove every at, row in rows { 0 <= row <= line[0].departures } by {
-    corners.row_in_range(line, fewest + at, row)
+    corners.row_in_range(line, span.first + at, row)
   }
 
   prove every i in 1..rows.size { rows[i] <= rows[i - 1] } by {
-    corners.rows_fall(line, fewest + i - 1, rows[i - 1], rows[i])
+    corners.rows_fall(line, span.first + i - 1, rows[i - 1], rows[i])
   }
 
   rows

@@ -1,6 +1,7 @@
 // Hours for the tests of several modules.
 import random
 import ./hours { Count, Hour, Point }
+import ./span { Span }
 
 pub fn hours_of(counts: [(Count, Count)]) -> List<Hour> {
   counts.map(((arrivals, departures)) => Hour { line: 0, name: "", arrivals, departures })
@@ -9,6 +10,8 @@ pub fn hours_of(counts: [(Count, Count)]) -> List<Hour> {
 pub fn points_of(counts: [(Count, Count)]) -> List<Point> {
   counts.map(((arrivals, departures)) => Point { arrivals, departures })
 }
+
+pub fn span_of(first: Count, last: Count) -> Span { Span { first, last } }
 
 // Two digits of a drawn number make an hour. A small base gives many ties, and a large one few.
 pub fn drawn_counts(numbers: [u16], base: Int) -> List<(Count, Count)> {

@@ -1,27 +1,22 @@
 // Keeps the envelope from being higher than a straight table, one that's level or falls by the same
 // whole step in every row.
 //
-// A table is straight from `first` to `last` arrivals, the counts that aren't stray. Outside those
+// A table is straight over the `usual` arrival counts, the ones that aren't stray. Outside those
 // it's extended like any other: it carries on its step toward fewer, and stays level toward more.
 part proofs/straight
 
 import ./envelope { Envelope }
 import ./hours { Count, Hour, Point }
+import ./span { Span }
 
 // Whether no straight table that leaves at most `allowed` hours above it is lower than the envelope
 // in one of those rows and higher in none. A table of one row has no step.
-pub spec fn is_unbeaten(
-  envelope: Envelope,
-  hours: [Hour],
-  allowed: Int,
-  first: Count,
-  last: Count,
-) -> Bool {
+pub spec fn is_unbeaten(envelope: Envelope, hours: [Hour], allowed: Int, usual: Span) -> Bool {
   every last_row: Int {
     every step: Int {
-      if last_row >= 0 and (step == 0 or (step > 0 and first < last)) {
-        hours_above(hours, last, last_row, step) > allowed
-          or not beats(envelope, first, last, last_row, step)
+      if last_row >= 0 and (step == 0 or (step > 0 and usual.first < usual.last)) {
+        hours_above(hours, usual.last, last_row, step) > allowed
+          or not beats(envelope, usual, last_row, step)
       }
     }
   }
@@ -31,39 +26,40 @@ spec fn hours_above(hours: [Hour], last: Count, last_row: Int, step: Int) -> Int
   hours.count(hour => hour.departures > last_row + step * max(last - hour.arrivals, 0))
 }
 
-spec fn beats(envelope: Envelope, first: Count, last: Count, last_row: Int, step: Int) -> Bool {
-  is_under(envelope, first, last, last_row, step)
-    and any at in first..=last { last_row + step * (last - at) < envelope.limit(at) }
+spec fn beats(envelope: Envelope, usual: Span, last_row: Int, step: Int) -> Bool {
+  is_under(envelope, usual, last_row, step) and any at in usual.first..=usual.last {
+    last_row + step * (usual.last - at) < envelope.limit(at)
+  }
 }
 
-spec fn is_under(envelope: Envelope, first: Count, last: Count, last_row: Int, step: Int) -> Bool {
-  envelope.has_row(first)
-    and envelope.has_row(last)
-    and every at in first..=last { last_row + step * (last - at) <= envelope.limit(at) }
+spec fn is_under(envelope: Envelope, usual: Span, last_row: Int, step: Int) -> Bool {
+  envelope.has_row(usual.first)
+    and envelope.has_row(usual.last)
+    and every at in usual.first..=usual.last {
+      last_row + step * (usual.last - at) <= envelope.limit(at)
+    }
 }
 
 // Returns the lowest straight table that beats the envelope, or the envelope if none does.
-pub fn straightened(
-  envelope: Envelope,
-  hours: [Hour],
-  allowed: Size,
-  first: Count,
-  last: Count,
-) -> Envelope {
-  require first <= last, envelope.has_row(first), envelope.has_row(last)
+pub fn straightened(envelope: Envelope, hours: [Hour], allowed: Size, usual: Span) -> Envelope {
+  require envelope.has_row(usual.first), envelope.has_row(usual.last)
   require allowed < hours.size, every hour in hours { envelope.has_row(hour.arrivals) }
   require hours.count(hour => hour.departures > envelope.limit(hour.arrivals)) <= allowed
   claim result.fewest_arrivals == envelope.fewest_arrivals
   claim result.departures.size == envelope.departures.size
   claim hours.count(hour => hour.departures > result.limit(hour.arrivals)) <= allowed
   claim hours.count(hour => hour.departures >= result.limit(hour.arrivals)) > allowed
-  claim is_unbeaten(result, hours, allowed, first, last)
+  claim is_unbeaten(result, hours, allowed, usual)
 
   // It promises no more than the envelope did, except in the rows for stray counts.
-  claim every at in first..=last { result.limit(at) <= envelope.limit(at) }
+  claim every at in usual.first..=usual.last { result.limit(at) <= envelope.limit(at) }
 
   tally = Tally(hours)
-  steepest = if first < last { envelope.limit(first) / (last - first) } else { 0 }
+  steepest = if usual.first < usual.last {
+    envelope.limit(usual.first) / (usual.last - usual.first)
+  } else {
+    0
+  }
 
   // Of two straight tables, the one whose ends add up to less is lower on average. And one that's
   // under a convex table can't differ from it without having a lower end.
@@ -72,43 +68,43 @@ pub fn straightened(
     invariant best.fewest_arrivals == envelope.fewest_arrivals
     invariant best.departures.size == envelope.departures.size
     invariant hours.count(hour => hour.departures > best.limit(hour.arrivals)) <= allowed
-    invariant every at in first..=last { best.limit(at) <= envelope.limit(at) }
+    invariant every at in usual.first..=usual.last { best.limit(at) <= envelope.limit(at) }
     invariant ends_are_lowest(
-      best.limit(first) + best.limit(last),
+      best.limit(usual.first) + best.limit(usual.last),
       envelope,
       hours,
       allowed,
-      first,
-      last,
+      usual,
       step,
     )
 
-    highest = highest_last_row(envelope, first, last, step)
-    last_row = lowest_last_row(tally, allowed, last, step, highest) else continue
-    if 2 * last_row + step * (last - first) < best.limit(first) + best.limit(last) {
-      best = envelope.straight(last, last_row, step)
+    highest = highest_last_row(envelope, usual, step)
+    last_row = lowest_last_row(tally, allowed, usual.last, step, highest) else continue
+    if 2 * last_row + step * (usual.last - usual.first)
+        < best.limit(usual.first) + best.limit(usual.last) {
+      best = envelope.straight(usual.last, last_row, step)
     }
   }
 
   // One that ends at zero may cover more hours than it has to, and then it can go lower, and bend.
   lowered = best.lowest_covering(hours, allowed)
-  proof lowest_ends_are_unbeaten(lowered, envelope, hours, allowed, first, last, steepest + 1)
+  proof lowest_ends_are_unbeaten(lowered, envelope, hours, allowed, usual, steepest + 1)
   lowered
 }
 
 // Returns how high a straight table with this step can end, and be nowhere above the envelope.
-fn highest_last_row(envelope: Envelope, first: Count, last: Count, step: Int) -> Int {
-  require first <= last, envelope.has_row(first), envelope.has_row(last)
+fn highest_last_row(envelope: Envelope, usual: Span, step: Int) -> Int {
+  require envelope.has_row(usual.first), envelope.has_row(usual.last)
   claim every last_row: Int {
-    is_under(envelope, first, last, last_row, step) == (last_row <= result)
+    is_under(envelope, usual, last_row, step) == (last_row <= result)
   }
 
-  var highest = envelope.limit(last)
-  for at in first..last {
-    invariant highest <= envelope.limit(last)
-    invariant every i in first..at { highest + step * (last - i) <= envelope.limit(i) }
+  var highest = envelope.limit(usual.last)
+  for at in usual.first..usual.last {
+    invariant highest <= envelope.limit(usual.last)
+    invariant every i in usual.first..at { highest + step * (usual.last - i) <= envelope.limit(i) }
 
-    highest = min(highest, envelope.limit(at) - step * (last - at))
+    highest = min(highest, envelope.limit(at) - step * (usual.last - at))
   }
 
   highest

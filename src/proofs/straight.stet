@@ -8,16 +8,15 @@ spec fn ends_are_lowest(
   envelope: Envelope,
   hours: [Hour],
   allowed: Int,
-  first: Count,
-  last: Count,
+  usual: Span,
   steps: Int,
 ) -> Bool {
   every last_row: Int {
     every step in 0..steps {
       if last_row >= 0
-          and is_under(envelope, first, last, last_row, step)
-          and hours_above(hours, last, last_row, step) <= allowed {
-        ends <= 2 * last_row + step * (last - first)
+          and is_under(envelope, usual, last_row, step)
+          and hours_above(hours, usual.last, last_row, step) <= allowed {
+        ends <= 2 * last_row + step * (usual.last - usual.first)
       }
     }
   }
@@ -28,63 +27,61 @@ proof fn lowest_ends_are_unbeaten(
   envelope: Envelope,
   hours: [Hour],
   allowed: Int,
-  first: Count,
-  last: Count,
+  usual: Span,
   steps: Int,
 ) {
-  require first <= last,
-    envelope.has_row(first),
-    envelope.has_row(last),
-    best.has_row(first),
-    best.has_row(last)
-  require every at in first..=last { best.limit(at) <= envelope.limit(at) }
-  require steps > 0, first == last or steps * (last - first) > envelope.limit(first)
+  require envelope.has_row(usual.first),
+    envelope.has_row(usual.last),
+    best.has_row(usual.first),
+    best.has_row(usual.last)
+  require every at in usual.first..=usual.last { best.limit(at) <= envelope.limit(at) }
+  require steps > 0,
+    usual.first == usual.last or steps * (usual.last - usual.first) > envelope.limit(usual.first)
   require ends_are_lowest(
-    best.limit(first) + best.limit(last),
+    best.limit(usual.first) + best.limit(usual.last),
     envelope,
     hours,
     allowed,
-    first,
-    last,
+    usual,
     steps,
   )
-  claim is_unbeaten(best, hours, allowed, first, last)
+  claim is_unbeaten(best, hours, allowed, usual)
 
   prove every last_row: Int {
     every step: Int {
       if step >= 0
-          and is_under(best, first, last, last_row, step)
-          and best.limit(first) + best.limit(last) <= 2 * last_row + step * (last - first) {
-        not beats(best, first, last, last_row, step)
+          and is_under(best, usual, last_row, step)
+          and best.limit(usual.first) + best.limit(usual.last)
+            <= 2 * last_row + step * (usual.last - usual.first) {
+        not beats(best, usual, last_row, step)
       }
     }
   } by {
-    same_ends_same_rows(best, first, last, last_row, step)
+    same_ends_same_rows(best, usual, last_row, step)
   }
 }
 
 // If a straight table is under a convex one and has the same ends, it has the same rows.
-proof fn same_ends_same_rows(
-  envelope: Envelope,
-  first: Count,
-  last: Count,
-  last_row: Int,
-  step: Int,
-) {
-  require first <= last
-  claim if is_under(envelope, first, last, last_row, step)
-      and envelope.limit(first) + envelope.limit(last) <= 2 * last_row + step * (last - first) {
-    every at in first..=last { envelope.limit(at) <= last_row + step * (last - at) }
+proof fn same_ends_same_rows(envelope: Envelope, usual: Span, last_row: Int, step: Int) {
+  claim if is_under(envelope, usual, last_row, step)
+      and envelope.limit(usual.first) + envelope.limit(usual.last)
+        <= 2 * last_row + step * (usual.last - usual.first) {
+    every at in usual.first..=usual.last {
+      envelope.limit(at) <= last_row + step * (usual.last - at)
+    }
   }
 
-  if is_under(envelope, first, last, last_row, step)
-      and envelope.limit(first) + envelope.limit(last) <= 2 * last_row + step * (last - first) {
-    prove every at in first..last { envelope.limit(at) <= last_row + step * (last - at) } by {
+  if is_under(envelope, usual, last_row, step)
+      and envelope.limit(usual.first) + envelope.limit(usual.last)
+        <= 2 * last_row + step * (usual.last - usual.first) {
+    prove every at in usual.first..usual.last {
+      envelope.limit(at) <= last_row + step * (usual.last - at)
+    } by {
       keeps_easing(
         envelope,
-        first - envelope.fewest_arrivals,
+        usual.first - envelope.fewest_arrivals,
         at - envelope.fewest_arrivals,
-        last - envelope.fewest_arrivals,
+        usual.last - envelope.fewest_arrivals,
         step,
       )
     }
