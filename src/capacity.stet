@@ -1,6 +1,7 @@
 // Goes from the hours to their table: fits a few curves, makes each whole, sets its level, and
 // keeps the lowest.
 import ./cover { Cover, allowed_above, is_enough }
+import ./curve { Curve }
 import ./envelope { Envelope }
 import ./exceedances
 import ./fit
@@ -11,9 +12,8 @@ import ./span { Span }
 import ./straight
 import ./strays
 
-// `curve` has the smooth curve's height at each arrival count from `curve_start`. It may not reach
-// the envelope's ends, if those are far-off counts.
-pub data Capacity { envelope: Envelope, curve_start: Count, curve: List<F64> }
+// The curve may not reach the envelope's ends, if those are far-off counts.
+pub data Capacity { envelope: Envelope, curve: Curve }
 
 // Fails if any round of the fit needs more than `max_steps` Newton steps.
 pub fn estimate(
@@ -161,40 +161,34 @@ fn fit_capacity(hours: [Hour], allowed: Size, max_steps: Size) -> Capacity {
   usual = strays.usual_span(hours)
   counts = usual.counts_in(hours)
   candidates = fit_candidates(hours, allowed, usual, max_steps)
-  best = candidates.min_by(candidate => total(candidate.envelope_for(hours, allowed), counts))
+  best = candidates.min_by(curve => total(envelope_for(curve, hours, allowed), counts))
     else panic("there is a candidate")
 
   Capacity {
-    envelope: straight.straightened(best.envelope_for(hours, allowed), hours, allowed, usual),
-    curve_start: best.start,
-    curve: best.curve,
+    envelope: straight.straightened(envelope_for(best, hours, allowed), hours, allowed, usual),
+    curve: best,
   }
 }
 
-// A smooth curve's height at each arrival count from `start`.
-type Candidate { start: Count, curve: List<F64> }
-
 // Returns the curves that are worth trying, with the plainest first.
-fn fit_candidates(hours: [Hour], allowed: Size, usual: Span, max_steps: Size) -> List<Candidate> {
+fn fit_candidates(hours: [Hour], allowed: Size, usual: Span, max_steps: Size) -> List<Curve> {
   // A few hours can't bend a curve that leaves a quarter of them above it.
   rough = fit.fit_curve(hours, hours.size / 4, usual, max_steps)
-  calmed = freaks.set_aside(hours, allowed, usual.first, rough)
+  calmed = freaks.set_aside(hours, allowed, rough)
 
   // If the table has to cover busy hours with stray counts, it's better bent than lifted whole.
   var starts: List<Count> = [usual.first]
-  if hours.any(hour => hour.arrivals < usual.first and F64(hour.departures) > rough[0]) {
+  if hours.any(hour => hour.arrivals < usual.first and F64(hour.departures) > rough.heights[0]) {
     starts.push(Span.of_hours(hours).first)
   }
 
-  var candidates = List<Candidate>()
+  var candidates = List<Curve>()
   for start in starts {
     for end in ends(hours, usual) {
       span = Span { first: start, last: end }
-      plain = fit.fit_curve(hours, allowed, span, max_steps)
-      candidates.push(Candidate { start, curve: plain })
+      candidates.push(fit.fit_curve(hours, allowed, span, max_steps))
       if calmed is some(sample) {
-        curve = fit.fit_curve(sample.hours, sample.allowed, span, max_steps)
-        candidates.push(Candidate { start, curve })
+        candidates.push(fit.fit_curve(sample.hours, sample.allowed, span, max_steps))
       }
     }
   }
@@ -220,13 +214,9 @@ fn ends(hours: [Hour], usual: Span) -> List<Count> {
 }
 
 // Makes the curve whole, gives every hour a row, and sets the level.
-fn Candidate.envelope_for(self, hours: [Hour], allowed: Size) -> Envelope {
+fn envelope_for(curve: Curve, hours: [Hour], allowed: Size) -> Envelope {
   all = Span.of_hours(hours)
-  Envelope.under(@start, @curve.map(whole)).extended(all).lowest_covering(hours, allowed)
-}
-
-fn whole(height: F64) -> Size {
-  height.round().to_int() else panic("a curve that has converged is finite")
+  Envelope.under(curve.start, curve.rounded()).extended(all).lowest_covering(hours, allowed)
 }
 
 // Adds a row for each arrival count below the first. Level rows in front of a table that falls
@@ -238,7 +228,7 @@ pub fn Capacity.from_zero(self) -> Capacity {
   // It ends where it did, and only the added rows are new.
   claim result.envelope.fewest_arrivals == 0
   claim exceedances.is_padded(result.envelope.departures, @envelope.fewest_arrivals, rows)
-  claim result.curve_start == @curve_start and identical(result.curve, @curve)
+  claim identical(result.curve, @curve)
 
   // Each added row is above the next by the first step, so a level table repeats its first row.
   claim every arrivals in 0..@envelope.fewest_arrivals {
@@ -248,14 +238,4 @@ pub fn Capacity.from_zero(self) -> Capacity {
 
   most = @envelope.fewest_arrivals + @envelope.departures.size - 1
   Capacity { ..self, envelope: @envelope.extended(Span { first: 0, last: most }) }
-}
-
-// Returns the most that the table differs from the smooth curve, anywhere along that curve.
-pub fn Capacity.largest_gap(self) -> F64 {
-  var largest = 0.0
-  for at, height in @curve {
-    largest = max(largest, (F64(@envelope.limit(@curve_start + at)) - height).abs())
-  }
-
-  largest
 }

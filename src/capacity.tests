@@ -3,7 +3,7 @@ import ./helpers { Airport, drawn_counts, hours_of }
 test "a capacity that obeys the rules is recovered exactly" {
   capacity = estimate(Airport.straight.year(), 99)
   expect capacity.envelope.departures == List.filled_by(51, arrivals => 60 - arrivals)
-  expect capacity.largest_gap() < 0.5
+  expect capacity.curve.largest_gap(capacity.envelope) < 0.5
 }
 
 test "an airport that's limited to 20 movements isn't promised 21" {
@@ -41,7 +41,7 @@ test "a straight limit that's reached at every arrival count is the table" (
 
 test "a curved capacity is followed as closely as whole steps allow" {
   capacity = estimate(Airport.curved.year(), 99)
-  expect capacity.largest_gap() < 4.0
+  expect capacity.curve.largest_gap(capacity.envelope) < 4.0
 }
 
 // Returns the rows for 0, 10, 20, 30, 40 and 50 arrivals.
@@ -189,7 +189,7 @@ test "stray counts get rows, and are covered like any other hour" {
   days = Airport.straight.year().filter(hour => hour.arrivals >= 20)
   capacity = estimate(days + hours_of([(0, 40), (70, 10)]), 100)
   expect capacity.envelope.departures == List.filled_by(71, arrivals => max(60 - arrivals, 10))
-  expect capacity.curve_start == 20 and capacity.curve.size == 31
+  expect capacity.curve.start == 20 and capacity.curve.heights.size == 31
 }
 
 test "a busy hour with few arrivals bends the table if it has to be covered, and not otherwise" {
@@ -373,9 +373,9 @@ test "from zero, a level table stays level, and one that falls carries on its fi
     ([10, 7, 6], [16, 13, 10, 7, 6]),
   )
 
-  fitted = Capacity { envelope: Envelope.under(2, rows), curve_start: 2, curve: [7.5] }
+  fitted = Capacity { envelope: Envelope.under(2, rows), curve: Curve { start: 2, heights: [7.5] } }
   padded = fitted.from_zero()
   expect padded.envelope.fewest_arrivals == 0 and padded.envelope.departures == expected
-  expect padded.largest_gap() == fitted.largest_gap()
+  expect padded.curve.largest_gap(padded.envelope) == fitted.curve.largest_gap(fitted.envelope)
   expect padded.from_zero().envelope == padded.envelope
 }

@@ -1,10 +1,34 @@
-// The family of smooth curves that the fit chooses from.
+// A smooth curve, and the family of them that the fit chooses from.
 //
 // A curve is a weighted sum of fixed terms: a level, a falling line, and bends that fall and then
 // level off. Each term is convex, never rises and is never negative, so with positive weights the
 // same goes for the sum.
 import extra/dual { Elementary }
+import ./envelope { Envelope }
 import ./hours { Count }
+
+// A smooth curve's height at each arrival count from `start`.
+pub data Curve { start: Count, heights: List<F64> } where heights.size > 0
+
+// Returns its height at this many arrivals, or at its nearest end if it doesn't reach them.
+pub fn Curve.height_near(self, arrivals: Count) -> F64 {
+  @heights[(arrivals - @start).clamp(0, @heights.size - 1)]
+}
+
+// Returns each height as the nearest whole number of departures.
+pub fn Curve.rounded(self) -> List<Size> {
+  @heights.map(exact => exact.round().to_int() else panic("a curve that has converged is finite"))
+}
+
+// Returns the most that the table differs from the curve, anywhere along the curve.
+pub fn Curve.largest_gap(self, envelope: Envelope) -> F64 {
+  var largest = 0.0
+  for at, exact in @heights {
+    largest = max(largest, (F64(envelope.limit(@start + at)) - exact).abs())
+  }
+
+  largest
+}
 
 const bend_count = 7
 pub const term_count = bend_count + 2

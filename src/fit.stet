@@ -5,7 +5,7 @@
 // proportion, so a freak hour pulls no harder than any other that's above the curve. That can still
 // be enough to bend one end of it, which freaks.stet deals with.
 import extra/dual { Dual }
-import ./curve { Basis, Shape, soft_ramp, term_count }
+import ./curve { Basis, Curve, Shape, soft_ramp, term_count }
 import ./hours { Count, Hour }
 import ./newton { SecondOrder }
 import ./span { Span }
@@ -18,8 +18,7 @@ const final_softness = 0.03
 // The hours that share an arrival count.
 type Column { terms: [F64; term_count], hours_by_departures: Map<Count, Int> }
 
-// Returns the curve's height at each arrival count in the `span`. It leaves about `allowed` hours
-// above it.
+// Returns a curve over the `span` that leaves about `allowed` hours above it.
 //
 // An hour with more arrivals counts as being at the span's end, since its departures would go with
 // those too. One with fewer says nothing about the span, and is left out.
@@ -28,9 +27,11 @@ pub fn fit_curve(
   allowed: Size,
   span: Span,
   max_steps: Size = newton.default_max_steps,
-) -> List<F64> {
+) -> Curve {
   require allowed < hours.size
-  claim if succeeds { result.size == span.size() }
+  claim if succeeds {
+    result.start == span.first and result.heights.size == span.size()
+  }
 
   tallies = tally(hours, span)
   basis = Basis(tallies.keys().sorted())
@@ -47,7 +48,7 @@ pub fn fit_curve(
     heights.push(curve.height(shape.weights, basis.terms(arrivals)))
   }
 
-  heights
+  Curve { start: span.first, heights }
 }
 
 // Counts the hours by arrivals and then by departures. Sorting first means that the order of the

@@ -1,9 +1,9 @@
 import ./helpers { Airport, hours_of, span_of }
 
-fn worst_miss(heights: [F64], airport: Airport) -> F64 {
+fn worst_miss(fitted: Curve, airport: Airport) -> F64 {
   var worst = 0.0
   for at in 0..=50 {
-    worst = max(worst, (heights[at] - airport.capacity(F64(at))).abs())
+    worst = max(worst, (fitted.heights[at] - airport.capacity(F64(at))).abs())
   }
 
   worst
@@ -15,7 +15,7 @@ test "a year's curve is within half a departure of the true capacity" {
 }
 
 test "a sharp corner in the capacity is rounded from above, and the rest is followed" {
-  for arrivals, height in fit_curve(Airport.steep_then_level.year(), 87, span_of(0, 50)) {
+  for arrivals, height in fit_curve(Airport.steep_then_level.year(), 87, span_of(0, 50)).heights {
     miss = height - F64(max(70 - 2 * arrivals, 30))
     if 18 <= arrivals <= 23 { expect 0.0 < miss < 3.1 } else { expect miss.abs() < 1.0 }
   }
@@ -28,7 +28,7 @@ test "a few freak hours don't pull the curve away" {
 }
 
 test "when departures rise with arrivals, the curve is level with the busiest hour" {
-  heights = fit_curve(hours_of([(0, 0), (10, 10), (20, 20), (30, 30)]), 0, span_of(0, 30))
+  heights = fit_curve(hours_of([(0, 0), (10, 10), (20, 20), (30, 30)]), 0, span_of(0, 30)).heights
   expect heights.all(height => (height - 30.0).abs() < 0.5)
 }
 
@@ -48,6 +48,6 @@ test "the fit converges on any hours" (
   pick: u8,
 ) {
   hours = hours_of(rest + [first])
-  heights = fit_curve(hours, pick % hours.size, Span.of_hours(hours))
+  heights = fit_curve(hours, pick % hours.size, Span.of_hours(hours)).heights
   expect heights.all(height => 0.0 < height < 1e9)
 }

@@ -2,7 +2,8 @@
 //
 // Bending one end of a curve raises its mean very little, so the fit may well cover such an hour
 // when it could have left it above the table.
-import ./hours { Count, Hour }
+import ./curve { Curve }
+import ./hours { Hour }
 
 // Hours to fit a curve to, and how many of them it may leave above it.
 pub data Sample { hours: List<Hour>, allowed: Size }
@@ -10,12 +11,12 @@ pub data Sample { hours: List<Hour>, allowed: Size }
 // Returns the hours with each freak made quiet and taken from those `allowed`, or none if there are
 // no freaks. They aren't removed, since a curve still has to reach their arrival counts.
 //
-// Hours are measured from the `rough` curve, whose heights begin at `start` arrivals. Some hours
-// have to be covered, and a freak is higher than any of those, by one plus an eighth of the curve.
-pub fn set_aside(hours: [Hour], allowed: Size, start: Count, rough: [F64]) -> Sample? {
-  require allowed < hours.size, rough.size > 0
+// Hours are measured from the `rough` curve. Some hours have to be covered, and a freak is higher
+// than any of those, by one plus an eighth of the curve.
+pub fn set_aside(hours: [Hour], allowed: Size, rough: Curve) -> Sample? {
+  require allowed < hours.size
 
-  heights = hours.map(hour => rough[(hour.arrivals - start).clamp(0, rough.size - 1)])
+  heights = hours.map(hour => rough.height_near(hour.arrivals))
   excesses = List.filled_by(hours.size, at => F64(hours[at].departures) - heights[at])
 
   // Even under a low cover, no more than a tenth of the hours can be called freaks.

@@ -1,10 +1,12 @@
 import ./helpers { hours_of }
+import ./hours { Count }
 
 // Returns what's left of the `others`, and how many hours may still be above the curve. They join
 // 100 hours that are on a curve of 40 departures for 5 arrivals, and 16 for 6.
 fn set_aside_from(others: [(Count, Count)], allowed: Size) -> (List<Count>, Size)? {
   usual = List<(Count, Count)>.filled(50, (5, 40)) + List.filled(50, (6, 16))
-  sample = try set_aside(hours_of(usual + others), allowed, 5, [40.0, 16.0])
+  rough = Curve { start: 5, heights: [40.0, 16.0] }
+  sample = try set_aside(hours_of(usual + others), allowed, rough)
   expect sample.hours[..100] == hours_of(usual)
   (sample.hours[100..].map(hour => hour.departures), sample.allowed)
 }

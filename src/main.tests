@@ -347,7 +347,7 @@ fn check_report(counts: [(Count, Count)], cover: Cover) {
   fitted = capacity.estimate(helpers.hours_of(counts), cover)
   var gap = 0.0
   for row in rows {
-    if fitted.curve.get(row[0] - fitted.curve_start) is some(height) {
+    if fitted.curve.heights.get(row[0] - fitted.curve.start) is some(height) {
       gap = max(gap, max(F64(row[1]) - height, height - F64(row[1])))
     }
   }

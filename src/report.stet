@@ -24,7 +24,7 @@ pub fn render(hours: [Hour], capacity: Capacity) -> Text {
 
   envelope = capacity.envelope
   above = envelope.exceedances(hours)
-  gap = capacity.largest_gap().to_fixed(1)
+  gap = capacity.curve.largest_gap(envelope).to_fixed(1)
   sections = [
     "Capacity envelope\n{row_table(envelope.fewest_arrivals, envelope.departures)}",
     "Hours above the envelope\n{exceedance_table(hours, above, "envelope")}",
