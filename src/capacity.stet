@@ -3,7 +3,6 @@
 import ./cover { Cover, allowed_above, is_enough }
 import ./curve { Curve }
 import ./envelope { Envelope }
-import ./exceedances
 import ./fit
 import ./freaks
 import ./hours { Count, Hour }
@@ -11,6 +10,7 @@ import ./newton
 import ./span { Span }
 import ./straight
 import ./strays
+import ./table { is_padded }
 
 // The curve may not reach the envelope's ends, if those are far-off counts.
 pub data Capacity { envelope: Envelope, curve: Curve }
@@ -28,9 +28,11 @@ pub fn estimate(
 
   // Its first and last rows are for arrival counts that occurred, so it doesn't guess beyond them.
   claim if succeeds {
-    (any hour in hours { hour.arrivals == result.envelope.fewest_arrivals }) and any hour in hours {
-      hour.arrivals == result.envelope.fewest_arrivals + result.envelope.departures.size - 1
-    }
+    (any hour in hours { hour.arrivals == result.envelope.table.fewest_arrivals })
+      and any hour in hours {
+        hour.arrivals
+          == result.envelope.table.fewest_arrivals + result.envelope.table.departures.size - 1
+      }
   }
 
   // A planner who asks to cover every hour is never told that one of them was impossible.
@@ -76,9 +78,9 @@ pub fn estimate(
 // What `estimate` claims of a table, for this many hours `allowed` above it.
 spec fn obeys_rules(envelope: Envelope, hours: [Hour], allowed: Int, usual: Span) -> Bool {
   (every hour in hours { envelope.has_row(hour.arrivals) })
-    and (any hour in hours { hour.arrivals == envelope.fewest_arrivals })
+    and (any hour in hours { hour.arrivals == envelope.table.fewest_arrivals })
     and (any hour in hours {
-      hour.arrivals == envelope.fewest_arrivals + envelope.departures.size - 1
+      hour.arrivals == envelope.table.fewest_arrivals + envelope.table.departures.size - 1
     })
     and hours.count(hour => hour.departures > envelope.limit(hour.arrivals)) <= allowed
     and hours.count(hour => hour.departures >= envelope.limit(hour.arrivals)) > allowed
@@ -223,19 +225,18 @@ fn envelope_for(curve: Curve, hours: [Hour], allowed: Size) -> Envelope {
 // would make a negative second difference, so they carry on its first step, which is 0 if it's
 // level.
 pub fn Capacity.from_zero(self) -> Capacity {
-  spec rows = @envelope.departures
+  spec rows = @envelope.table.departures
 
   // It ends where it did, and only the added rows are new.
-  claim result.envelope.fewest_arrivals == 0
-  claim exceedances.is_padded(result.envelope.departures, @envelope.fewest_arrivals, rows)
+  claim is_padded(result.envelope.table, @envelope.table)
   claim identical(result.curve, @curve)
 
   // Each added row is above the next by the first step, so a level table repeats its first row.
-  claim every arrivals in 0..@envelope.fewest_arrivals {
-    result.envelope.departures[arrivals] - result.envelope.departures[arrivals + 1]
+  claim every arrivals in 0..@envelope.table.fewest_arrivals {
+    result.envelope.table.departures[arrivals] - result.envelope.table.departures[arrivals + 1]
       == if rows.size > 1 { rows[0] - rows[1] } else { 0 }
   }
 
-  most = @envelope.fewest_arrivals + @envelope.departures.size - 1
+  most = @envelope.table.fewest_arrivals + @envelope.table.departures.size - 1
   Capacity { ..self, envelope: @envelope.extended(Span { first: 0, last: most }) }
 }

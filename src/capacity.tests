@@ -1,19 +1,21 @@
+import ./exceedances
 import ./helpers { Airport, drawn_counts, hours_of }
 
 test "a capacity that obeys the rules is recovered exactly" {
   capacity = estimate(Airport.straight.year(), 99)
-  expect capacity.envelope.departures == List.filled_by(51, arrivals => 60 - arrivals)
-  expect capacity.curve.largest_gap(capacity.envelope) < 0.5
+  expect capacity.envelope.table.departures == List.filled_by(51, arrivals => 60 - arrivals)
+  expect capacity.curve.largest_gap(capacity.envelope.table) < 0.5
 }
 
 test "an airport that's limited to 20 movements isn't promised 21" {
   hours = hours_of(List.filled_by(8760, hour => (hour % 21, 20 - hour % 21)))
-  expect estimate(hours, 99).envelope.departures == List.filled_by(21, arrivals => 20 - arrivals)
+  expect estimate(hours, 99).envelope.table.departures
+    == List.filled_by(21, arrivals => 20 - arrivals)
 }
 
 test "an airport that's limited to 40 departures isn't promised 41" {
   counts = List<(Count, Count)>.filled_by(720, hour => (hour % 11, 40)) + List.filled(8040, (0, 40))
-  expect estimate(hours_of(counts), 99).envelope.departures == List.filled(11, 40)
+  expect estimate(hours_of(counts), 99).envelope.table.departures == List.filled(11, 40)
 }
 
 type Step = Int where 0 <= it <= 3
@@ -36,12 +38,12 @@ test "a straight limit that's reached at every arrival count is the table" (
     counts.grow_by((1 << doublings) + spare, (fewest + at, limits[at]))
   }
 
-  expect estimate(hours_of(counts), cover).envelope.departures == limits
+  expect estimate(hours_of(counts), cover).envelope.table.departures == limits
 }
 
 test "a curved capacity is followed as closely as whole steps allow" {
   capacity = estimate(Airport.curved.year(), 99)
-  expect capacity.curve.largest_gap(capacity.envelope) < 4.0
+  expect capacity.curve.largest_gap(capacity.envelope.table) < 4.0
 }
 
 // Returns the rows for 0, 10, 20, 30, 40 and 50 arrivals.
@@ -70,7 +72,7 @@ test "a capacity that's level and then steep gets a table that's nearly level" {
 // The hours that may be above the table gather at its corners, so it can dip a little there.
 test "no row is more than three departures below the true capacity" {
   airport = each(Airport.all)
-  for arrivals, row in estimate(airport.year(), 99).envelope.departures {
+  for arrivals, row in estimate(airport.year(), 99).envelope.table.departures {
     expect F64(row) >= airport.capacity(F64(arrivals)) - 3.0
   }
 }
@@ -93,7 +95,7 @@ fn best_total(hours: [Hour]) -> Int {
 
 test "on average, a row is within one departure of the best table that a search finds" {
   hours = each(Airport.all).year()
-  expect estimate(hours, 99).envelope.departures.sum() - best_total(hours) <= 51
+  expect estimate(hours, 99).envelope.table.departures.sum() - best_total(hours) <= 51
 }
 
 // Tries each straight table that starts no higher than the envelope, and expects that those which
@@ -177,7 +179,7 @@ test "mistyped hours are listed, and not taken for the capacity" {
   hours = Airport.straight.year()[..size] + hours_of(freaks)
   envelope = estimate(hours, 99).envelope
   expect (envelope.limit(0), envelope.limit(25), envelope.limit(50)) == (60, 35, 10)
-  expect envelope.exceedances(hours).size == freaks.size
+  expect exceedances.find(hours, envelope.table).size == freaks.size
 }
 
 test "an hour when a busy airport was closed doesn't move its rows" {
@@ -188,7 +190,8 @@ test "an hour when a busy airport was closed doesn't move its rows" {
 test "stray counts get rows, and are covered like any other hour" {
   days = Airport.straight.year().filter(hour => hour.arrivals >= 20)
   capacity = estimate(days + hours_of([(0, 40), (70, 10)]), 100)
-  expect capacity.envelope.departures == List.filled_by(71, arrivals => max(60 - arrivals, 10))
+  expect capacity.envelope.table.departures
+    == List.filled_by(71, arrivals => max(60 - arrivals, 10))
   expect capacity.curve.start == 20 and capacity.curve.heights.size == 31
 }
 
@@ -297,7 +300,8 @@ fn check_strays_cost(usual: [Hour], far: [(Count, Count)], allowed: Size) {
   }
 
   envelope = envelope_allowing(hours, allowed)
-  expect envelope.departures[..without.departures.size].sum() <= without.departures.sum()
+  expect envelope.table.departures[..without.table.departures.size].sum()
+    <= without.table.departures.sum()
   expect mean_row(envelope, usual) <= mean_row(without, usual)
 }
 
@@ -329,7 +333,7 @@ test "a busy stray is left out beside other odd hours" {
 
   rows: List<Int> = [18, 16, 15, 14, 13, 12, 11]
   usual = List<(Count, Count)>.filled_by(720, hour => (hour % 7, rows[hour % 7]))
-  expect envelope_allowing(hours_of(usual + odd), allowed).departures[..7] == rows
+  expect envelope_allowing(hours_of(usual + odd), allowed).table.departures[..7] == rows
 }
 
 test "odd hours that the generated tests have found" {
@@ -357,13 +361,13 @@ test "a curve may end before a wide gap, unless that cuts off over a tenth of th
 
 test "the table runs from the fewest arrivals to the most, with no gaps" {
   envelope = estimate(hours_of([(34, 12), (30, 20)]), 100).envelope
-  expect envelope.fewest_arrivals == 30 and envelope.departures == [20, 16, 14, 13, 12]
+  expect envelope.table.fewest_arrivals == 30 and envelope.table.departures == [20, 16, 14, 13, 12]
 }
 
 test "one hour is its own table" {
   (arrivals, departures) = (each(0, 7, 9999), each(0, 7, 9999))
   envelope = estimate(hours_of([(arrivals, departures)]), each(0.01, 99, 100)).envelope
-  expect envelope.fewest_arrivals == arrivals and envelope.departures == [departures]
+  expect envelope.table.fewest_arrivals == arrivals and envelope.table.departures == [departures]
 }
 
 test "from zero, a level table stays level, and one that falls carries on its first step" {
@@ -375,7 +379,8 @@ test "from zero, a level table stays level, and one that falls carries on its fi
 
   fitted = Capacity { envelope: Envelope.under(2, rows), curve: Curve { start: 2, heights: [7.5] } }
   padded = fitted.from_zero()
-  expect padded.envelope.fewest_arrivals == 0 and padded.envelope.departures == expected
-  expect padded.curve.largest_gap(padded.envelope) == fitted.curve.largest_gap(fitted.envelope)
+  expect padded.envelope.table.fewest_arrivals == 0 and padded.envelope.table.departures == expected
+  expect padded.curve.largest_gap(padded.envelope.table)
+    == fitted.curve.largest_gap(fitted.envelope.table)
   expect padded.from_zero().envelope == padded.envelope
 }

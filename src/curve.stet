@@ -4,8 +4,8 @@
 // level off. Each term is convex, never rises and is never negative, so with positive weights the
 // same goes for the sum.
 import extra/dual { Elementary }
-import ./envelope { Envelope }
 import ./hours { Count }
+import ./table { Table }
 
 // A smooth curve's height at each arrival count from `start`.
 pub data Curve { start: Count, heights: List<F64> } where heights.size > 0
@@ -21,10 +21,10 @@ pub fn Curve.rounded(self) -> List<Size> {
 }
 
 // Returns the most that the table differs from the curve, anywhere along the curve.
-pub fn Curve.largest_gap(self, envelope: Envelope) -> F64 {
+pub fn Curve.largest_gap(self, table: Table) -> F64 {
   var largest = 0.0
   for at, exact in @heights {
-    largest = max(largest, (F64(envelope.limit(@start + at)) - exact).abs())
+    largest = max(largest, (F64(table.limit(@start + at)) - exact).abs())
   }
 
   largest

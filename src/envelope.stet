@@ -1,17 +1,12 @@
-// The table of the most departures that go with each number of arrivals, in whole movements.
-import ./exceedances { Exceedance }
+// A table that's convex, and the ways to make one and to move it.
 import ./hours { Count, Hour, max_count }
 import ./span { Span }
+import ./table { Table }
 
-// `departures` has a row for each arrival count, starting at `fewest_arrivals`.
-pub type Envelope { pub readonly fewest_arrivals: Count, pub readonly departures: List<Int> }
-  claim @departures.size > 0
-  claim every row in @departures { row >= 0 }
-  // It never increases.
-  claim every i in 1..@departures.size { @departures[i] <= @departures[i - 1] }
+pub type Envelope { pub readonly table: Table }
   // Its second differences are never negative.
-  claim every i in 2..@departures.size {
-    @departures[i] - 2 * @departures[i - 1] + @departures[i - 2] >= 0
+  claim every i in 2..@table.departures.size {
+    @table.departures[i] - 2 * @table.departures[i - 1] + @table.departures[i - 2] >= 0
   }
 
 // Returns the highest table that's nowhere above `heights`, a curve's value at each arrival count.
@@ -20,12 +15,13 @@ pub type Envelope { pub readonly fewest_arrivals: Count, pub readonly departures
 // negative. So this works back from the last row, in steps that are whole and never shrink.
 pub fn Envelope.under(fewest_arrivals: Count, heights: [Size]) -> Envelope {
   require heights.size > 0
-  claim result.fewest_arrivals == fewest_arrivals and result.departures.size == heights.size
-  claim every at, height in heights { result.departures[at] <= height }
+  claim result.table.fewest_arrivals == fewest_arrivals
+    and result.table.departures.size == heights.size
+  claim every at, height in heights { result.table.departures[at] <= height }
 
   // The last row and each step are as great as they can be. `under_is_highest` builds on this.
-  claim heights.has(result.departures[heights.size - 1])
-  claim every at in 1..heights.size { is_steepest(heights, result.departures, at) }
+  claim heights.has(result.table.departures[heights.size - 1])
+  claim every at in 1..heights.size { is_steepest(heights, result.table.departures, at) }
 
   lowest: Int = heights.min() else panic("there is a height")
   var rows = List.filled(heights.size, lowest), step = 0
@@ -47,7 +43,7 @@ pub fn Envelope.under(fewest_arrivals: Count, heights: [Size]) -> Envelope {
     rows[at - 1] = rows[at] + step
   }
 
-  Envelope { fewest_arrivals, departures: rows }
+  Envelope { table: Table(fewest_arrivals, rows) }
 }
 
 // Whether a line that leaves `next_row` backward, rising by `step` a row, is under all `heights`.
@@ -76,14 +72,14 @@ spec fn is_steepest(heights: [Size], rows: [Int], at: Int) -> Bool {
 
 // No other table that's nowhere above the heights has a higher row than `Envelope.under` gives.
 pub proof fn under_is_highest(fewest_arrivals: Count, heights: [Size], other: Envelope) {
-  require other.departures.size == heights.size
-  require every at, height in heights { other.departures[at] <= height }
-  claim every at, row in Envelope.under(fewest_arrivals, heights).departures {
-    other.departures[at] <= row
+  require other.table.departures.size == heights.size
+  require every at, height in heights { other.table.departures[at] <= height }
+  claim every at, row in Envelope.under(fewest_arrivals, heights).table.departures {
+    other.table.departures[at] <= row
   }
 
-  spec rows = Envelope.under(fewest_arrivals, heights).departures
-  prove every at in 0..heights.size { other.departures[at] <= rows[at] } by {
+  spec rows = Envelope.under(fewest_arrivals, heights).table.departures
+  prove every at in 0..heights.size { other.table.departures[at] <= rows[at] } by {
     row_is_highest(heights, rows, other, at)
   }
 }
@@ -91,19 +87,21 @@ pub proof fn under_is_highest(fewest_arrivals: Count, heights: [Size], other: En
 // If `other` were higher at `at` but not at the next row, its step there would be the greater. It's
 // convex, so it would go on rising at least that fast, and break through the heights.
 proof fn row_is_highest(heights: [Size], rows: [Int], other: Envelope, at: Int) {
-  require rows.size == heights.size == other.departures.size, 0 <= at < rows.size
-  require every i, height in heights { other.departures[i] <= height }
+  require rows.size == heights.size == other.table.departures.size, 0 <= at < rows.size
+  require every i, height in heights { other.table.departures[i] <= height }
   require any height in heights { height == rows[rows.size - 1] }
   require every i in 1..rows.size { is_steepest(heights, rows, i) }
-  claim other.departures[at] <= rows[at]
+  claim other.table.departures[at] <= rows[at]
   decreases rows.size - at
 
   // The last row is the least height, and `other` never rises, so that row needs no argument.
   if at < rows.size - 1 {
     row_is_highest(heights, rows, other, at + 1)
     spec step = rows[at] - rows[at + 1] + 1
-    if other.departures[at] > rows[at] {
-      prove every i in 0..=at { rows[at + 1] + step * (at + 1 - i) <= other.departures[i] } by {
+    if other.table.departures[at] > rows[at] {
+      prove every i in 0..=at {
+        rows[at + 1] + step * (at + 1 - i) <= other.table.departures[i]
+      } by {
         keeps_rising(other, i, at, step)
       }
     }
@@ -112,10 +110,10 @@ proof fn row_is_highest(heights: [Size], rows: [Int], other: Envelope, at: Int) 
 
 // Going back from the row `to`, each step is at least as great as the one after that row.
 proof fn keeps_rising(envelope: Envelope, from: Int, to: Int, step: Int) {
-  require 0 <= from <= to < envelope.departures.size - 1
-  require envelope.departures[to] - envelope.departures[to + 1] >= step
-  claim envelope.departures[from] - envelope.departures[from + 1] >= step
-  claim envelope.departures[from] >= envelope.departures[to] + step * (to - from)
+  require 0 <= from <= to < envelope.table.departures.size - 1
+  require envelope.table.departures[to] - envelope.table.departures[to + 1] >= step
+  claim envelope.table.departures[from] - envelope.table.departures[from + 1] >= step
+  claim envelope.table.departures[from] >= envelope.table.departures[to] + step * (to - from)
   decreases to - from
 
   if from < to { keeps_rising(envelope, from + 1, to, step) }
@@ -124,72 +122,69 @@ proof fn keeps_rising(envelope: Envelope, from: Int, to: Int, step: Int) {
 // Adds rows so that the table runs over all of the `span`. It carries on its first step toward
 // fewer arrivals, which is the least that keeps it convex, and stays level toward more.
 pub fn Envelope.extended(self, span: Span) -> Envelope {
-  require span.first <= @fewest_arrivals, @fewest_arrivals + @departures.size - 1 <= span.last
-  claim result.fewest_arrivals == span.first and result.departures.size == span.size()
-  claim every at, row in @departures {
-    result.departures[@fewest_arrivals - span.first + at] == row
+  require span.first <= @table.fewest_arrivals,
+    @table.fewest_arrivals + @table.departures.size - 1 <= span.last
+  claim result.table.fewest_arrivals == span.first and result.table.departures.size == span.size()
+  claim every at, row in @table.departures {
+    result.table.departures[@table.fewest_arrivals - span.first + at] == row
   }
 
-  first_step = if @departures.size > 1 { @departures[0] - @departures[1] } else { 0 }
+  rows = @table.departures
+  first_step = if rows.size > 1 { rows[0] - rows[1] } else { 0 }
   departures = List.filled_by(span.size(), row => {
-    at = span.first + row - @fewest_arrivals
-    if at < 0 {
-      @departures[0] - at * first_step
-    } else {
-      @departures[min(at, @departures.size - 1)]
-    }
+    at = span.first + row - @table.fewest_arrivals
+    if at < 0 { rows[0] - at * first_step } else { rows[min(at, rows.size - 1)] }
   })
 
-  Envelope { fewest_arrivals: span.first, departures }
+  Envelope { table: Table(span.first, departures) }
 }
 
 // Returns a table for the same arrival counts that falls by `step` a row until it has `last_row`,
 // at `last` arrivals, and then stays level.
 pub fn Envelope.straight(self, last: Count, last_row: Int, step: Int) -> Envelope {
   require last_row >= 0, step >= 0
-  claim result.fewest_arrivals == @fewest_arrivals and result.departures.size == @departures.size
-  claim every at, row in result.departures {
-    row == last_row + step * max(last - @fewest_arrivals - at, 0)
+  claim result.table.fewest_arrivals == @table.fewest_arrivals
+    and result.table.departures.size == @table.departures.size
+  claim every at, row in result.table.departures {
+    row == last_row + step * max(last - @table.fewest_arrivals - at, 0)
   }
 
-  departures = List.filled_by(@departures.size, at => {
-    last_row + step * max(last - @fewest_arrivals - at, 0)
+  departures = List.filled_by(@table.departures.size, at => {
+    last_row + step * max(last - @table.fewest_arrivals - at, 0)
   })
 
-  Envelope { ..self, departures }
+  Envelope { table: Table(@table.fewest_arrivals, departures) }
 }
 
-pub fn Envelope.has_row(self, arrivals: Count) -> Bool {
-  @fewest_arrivals <= arrivals < @fewest_arrivals + @departures.size
-}
+pub fn Envelope.has_row(self, arrivals: Count) -> Bool { @table.has_row(arrivals) }
 
-// Returns the table's value for this many arrivals.
 pub fn Envelope.limit(self, arrivals: Count) -> Int {
   require @has_row(arrivals)
 
-  @departures[arrivals - @fewest_arrivals]
+  @table.limit(arrivals)
 }
 
 // Moves the whole table up or down, to the lowest level that leaves at most `allowed` hours above.
 pub fn Envelope.lowest_covering(self, hours: [Hour], allowed: Size) -> Envelope {
   require allowed < hours.size, every hour in hours { @has_row(hour.arrivals) }
-  claim result.fewest_arrivals == @fewest_arrivals and result.departures.size == @departures.size
+  claim result.table.fewest_arrivals == @table.fewest_arrivals
+    and result.table.departures.size == @table.departures.size
   claim hours.count(hour => hour.departures > result.limit(hour.arrivals)) <= allowed
 
   // Every row moves by the same amount, except that none goes below zero.
   claim any lift: Int {
-    every at, row in @departures { result.departures[at] == max(row + lift, 0) }
+    every at, row in @table.departures { result.table.departures[at] == max(row + lift, 0) }
   }
 
   // It only moves up if it has to.
   claim if hours.count(hour => hour.departures > @limit(hour.arrivals)) <= allowed {
-    every at, row in @departures { result.departures[at] <= row }
+    every at, row in @table.departures { result.table.departures[at] <= row }
   }
 
   // One departure lower, it would leave too many above it.
   claim hours.count(hour => hour.departures >= result.limit(hour.arrivals)) > allowed
 
-  var too_low = -@departures[0] - 1, enough = max_count
+  var too_low = -@table.departures[0] - 1, enough = max_count
   while too_low + 1 < enough {
     invariant @count_above(hours, too_low) > allowed and @count_above(hours, enough) <= allowed
 
@@ -197,8 +192,8 @@ pub fn Envelope.lowest_covering(self, hours: [Hour], allowed: Size) -> Envelope 
     if @count_above(hours, middle) <= allowed { enough = middle } else { too_low = middle }
   }
 
-  departures = @departures.map(row => max(row + enough, 0))
-  Envelope { ..self, departures }
+  departures = @table.departures.map(row => max(row + enough, 0))
+  Envelope { table: Table(@table.fewest_arrivals, departures) }
 }
 
 // Counts the hours that would be above the table if `lift` were added to each row.
@@ -206,8 +201,4 @@ fn Envelope.count_above(self, hours: [Hour], lift: Int) -> Int {
   require every hour in hours { @has_row(hour.arrivals) }
 
   hours.count(hour => hour.departures - @limit(hour.arrivals) > lift)
-}
-
-pub fn Envelope.exceedances(self, hours: [Hour]) -> List<Exceedance> {
-  exceedances.find(hours, @fewest_arrivals, @departures)
 }

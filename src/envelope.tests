@@ -1,6 +1,6 @@
 import ./helpers { hours_of, span_of }
 
-fn rows_under(heights: [Size]) -> List<Int> { Envelope.under(0, heights).departures }
+fn rows_under(heights: [Size]) -> List<Int> { Envelope.under(0, heights).table.departures }
 
 test "heights that already obey the rules are kept" {
   expect rows_under([20, 15, 12, 10, 9, 9]) == [20, 15, 12, 10, 9, 9]
@@ -29,25 +29,19 @@ test "matches the best of every line with a whole slope" (first: u8, rest: List<
 
 test "an extended table carries on its first step, and stays level after its last row" {
   extended = Envelope.under(5, [10, 8, 7]).extended(span_of(3, 9))
-  expect extended.fewest_arrivals == 3 and extended.departures == [14, 12, 10, 8, 7, 7, 7]
-  expect Envelope.under(5, [7]).extended(span_of(4, 6)).departures == [7, 7, 7]
-}
-
-test "hours above the table are found in order, and those on it aren't" {
-  hours = hours_of([(7, 8), (5, 10), (6, 7), (5, 30), (7, 8), (7, 7)])
-  expect Envelope.under(5, [10, 8, 7]).exceedances(hours) == [
-    Exceedance { position: 0, limit: 7, excess: 1 },
-    Exceedance { position: 3, limit: 10, excess: 20 },
-    Exceedance { position: 4, limit: 7, excess: 1 },
-  ]
+  expect extended.table.fewest_arrivals == 3
+    and extended.table.departures == [14, 12, 10, 8, 7, 7, 7]
+  expect Envelope.under(5, [7]).extended(span_of(4, 6)).table.departures == [7, 7, 7]
 }
 
 test "the table moves to the lowest level that leaves few enough hours above it" {
   envelope = Envelope.under(0, [10, 8, 7])
   hours = hours_of([(0, 15), (1, 9), (2, 8), (2, 4), (0, 1)])
-  expect envelope.lowest_covering(hours, 0).departures == [15, 13, 12]
-  expect envelope.lowest_covering(hours, 1).departures == [11, 9, 8]
-  expect envelope.lowest_covering(hours, 2).departures == [11, 9, 8]  // Two hours tie.
-  expect envelope.lowest_covering(hours, 3).departures == [7, 5, 4]
-  expect envelope.lowest_covering(hours, 4).departures == [1, 0, 0]  // No row goes below zero.
+  expect envelope.lowest_covering(hours, 0).table.departures == [15, 13, 12]
+  expect envelope.lowest_covering(hours, 1).table.departures == [11, 9, 8]
+  expect envelope.lowest_covering(hours, 2).table.departures == [11, 9, 8]  // Two hours tie.
+  expect envelope.lowest_covering(hours, 3).table.departures == [7, 5, 4]
+
+  // No row goes below zero.
+  expect envelope.lowest_covering(hours, 4).table.departures == [1, 0, 0]
 }

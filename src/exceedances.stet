@@ -1,19 +1,17 @@
 // Finds the hours that went above a table, whatever its shape.
-import ./hours { Count, Hour }
+import ./hours { Hour }
+import ./table { Table, is_padded }
 
 // An hour that went above the table. `position` is its index among the hours.
 pub data Exceedance { position: Size, limit: Int, excess: Int }
 
-// `rows` has the table's departures for each arrival count, starting at `fewest_arrivals`.
-pub fn find(hours: [Hour], fewest_arrivals: Count, rows: [Int]) -> List<Exceedance> {
-  require every hour in hours {
-    fewest_arrivals <= hour.arrivals < fewest_arrivals + rows.size
-  }
+pub fn find(hours: [Hour], table: Table) -> List<Exceedance> {
+  require every hour in hours { table.has_row(hour.arrivals) }
 
   // An hour is reported exactly when its departures exceed the table's value for its arrivals.
   claim every position, hour in hours {
     result.any(found => found.position == position)
-      == (hour.departures > rows[hour.arrivals - fewest_arrivals])
+      == (hour.departures > table.departures[hour.arrivals - table.fewest_arrivals])
   }
 
   // Each is reported once, in the order of the input.
@@ -22,14 +20,14 @@ pub fn find(hours: [Hour], fewest_arrivals: Count, rows: [Int]) -> List<Exceedan
   // Each is a real hour, shown with its row of the table and how far above that it went.
   claim every found in result {
     found.position < hours.size
-      and found.limit == rows[hours[found.position].arrivals - fewest_arrivals]
+      and found.limit == table.departures[hours[found.position].arrivals - table.fewest_arrivals]
       and found.limit + found.excess == hours[found.position].departures
       and found.excess > 0
   }
 
   var found = List<Exceedance>()
   for position, hour in hours {
-    limit = rows[hour.arrivals - fewest_arrivals]
+    limit = table.limit(hour.arrivals)
     if hour.departures > limit {
       found.push(Exceedance { position, limit, excess: hour.departures - limit })
     }
@@ -38,27 +36,11 @@ pub fn find(hours: [Hour], fewest_arrivals: Count, rows: [Int]) -> List<Exceedan
   found
 }
 
-// Whether `padded` is `rows`, after a row for each arrival count below `fewest_arrivals`.
-pub spec fn is_padded(padded: [Int], fewest_arrivals: Int, rows: [Int]) -> Bool {
-  fewest_arrivals >= 0
-    and padded.size == fewest_arrivals + rows.size
-    and every at, row in rows { padded[fewest_arrivals + at] == row }
-}
-
 // Starting a table at zero arrivals lists the same hours, with the same rows and excess. `find`
 // itself claims that each is listed once, and in order.
-pub proof fn padding_lists_the_same(
-  hours: [Hour],
-  fewest_arrivals: Count,
-  rows: [Int],
-  padded: [Int],
-) {
-  require every hour in hours {
-    fewest_arrivals <= hour.arrivals < fewest_arrivals + rows.size
-  }
-
-  require every row in rows { row >= 0 }
-  require is_padded(padded, fewest_arrivals, rows), padded.size <= Size.max_items()
-  claim every found in find(hours, fewest_arrivals, rows) { find(hours, 0, padded).has(found) }
-  claim every found in find(hours, 0, padded) { find(hours, fewest_arrivals, rows).has(found) }
+pub proof fn padding_lists_the_same(hours: [Hour], plain: Table, padded: Table) {
+  require every hour in hours { plain.has_row(hour.arrivals) }
+  require is_padded(padded, plain)
+  claim every found in find(hours, plain) { find(hours, padded).has(found) }
+  claim every found in find(hours, padded) { find(hours, plain).has(found) }
 }

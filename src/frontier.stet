@@ -1,37 +1,33 @@
 // Goes from the hours to their frontier, a table that follows what was really flown.
 import ./corners
 import ./cover { Cover, allowed_above, is_enough }
-import ./exceedances
 import ./hours { Count, Hour, Point }
 import ./leads
 import ./span { Span }
+import ./table { Table, is_padded }
 
 // The three limits that an airport declares, each the greatest among the kept hours.
 pub data Limits { arrivals: Count, departures: Count, together: Int }
 
-// `departures` has a row for each arrival count, starting at `fewest_arrivals`. `corners` has each
-// corner's index among the hours, by rising arrivals.
+// `corners` has each corner's index among the hours, by rising arrivals.
 pub type Frontier {
-  pub readonly fewest_arrivals: Count,
-  pub readonly departures: List<Int>,
+  pub readonly table: Table,
   pub readonly corners: List<Size>,
   pub readonly limits: Limits,
 }
-  claim every row in @departures { row >= 0 }
-  // It never increases.
-  claim every i in 1..@departures.size { @departures[i] <= @departures[i - 1] }
 
 pub fn find(hours: [Hour], cover: Cover) -> Frontier {
   require hours.size > 0
 
   // The rows run from the fewest arrivals in the input to the most.
   claim every hour in hours {
-    0 <= hour.arrivals - result.fewest_arrivals < result.departures.size
+    0 <= hour.arrivals - result.table.fewest_arrivals < result.table.departures.size
   }
 
-  claim (any hour in hours { hour.arrivals == result.fewest_arrivals }) and any hour in hours {
-    hour.arrivals == result.fewest_arrivals + result.departures.size - 1
-  }
+  claim (any hour in hours { hour.arrivals == result.table.fewest_arrivals })
+    and any hour in hours {
+      hour.arrivals == result.table.fewest_arrivals + result.table.departures.size - 1
+    }
 
   // Each corner is a real hour, and the first in the input that has its counts.
   claim every position in result.corners {
@@ -45,8 +41,8 @@ pub fn find(hours: [Hour], cover: Cover) -> Frontier {
 
   // The corners are those of the kept hours, and each row follows the line through them.
   claim corners.is_taut(line_of(hours, result.corners), kept_hours)
-  claim every at, row in result.departures {
-    corners.is_row(line_of(hours, result.corners), result.fewest_arrivals + at, row)
+  claim every at, row in result.table.departures {
+    corners.is_row(line_of(hours, result.corners), result.table.fewest_arrivals + at, row)
   }
 
   claim are_limits(result.limits, kept_hours)
@@ -61,7 +57,7 @@ pub fn find(hours: [Hour], cover: Cover) -> Frontier {
   )
 
   // A planner is never promised more departures than were ever flown.
-  claim every row in result.departures {
+  claim every row in result.table.departures {
     any hour in hours { hour.departures >= row }
   }
 
@@ -75,15 +71,14 @@ pub fn find(hours: [Hour], cover: Cover) -> Frontier {
     line.map(corner => points.find(corner) else panic("a corner is a real hour"))
   prove line_of(hours, positions) == line
   frontier = Frontier {
-    fewest_arrivals: all.first,
-    departures,
+    table: Table(all.first, departures),
     corners: positions,
     limits: limits_of(kept),
   }
 
   prove every point in kept { not frontier.is_exceeded(point.arrivals, point.departures) } by {
     prove all.first <= point.arrivals <= all.last
-    corners.row_covers(line, kept, point, frontier.departures[point.arrivals - all.first])
+    corners.row_covers(line, kept, point, frontier.table.departures[point.arrivals - all.first])
   }
 
   proof leads.few_are_left_out(
@@ -97,13 +92,14 @@ pub fn find(hours: [Hour], cover: Cover) -> Frontier {
 // Adds a row for each arrival count below the first. Each repeats the first row.
 pub fn Frontier.from_zero(self) -> Frontier {
   // It ends where it did, and only the added rows are new.
-  claim result.fewest_arrivals == 0
-  claim exceedances.is_padded(result.departures, @fewest_arrivals, @departures)
+  claim is_padded(result.table, @table)
   claim result.corners == @corners and result.limits == @limits
-  claim every arrivals in 0..@fewest_arrivals { result.departures[arrivals] == @departures[0] }
+  claim every arrivals in 0..@table.fewest_arrivals {
+    result.table.departures[arrivals] == @table.departures[0]
+  }
 
-  added = List.filled(@fewest_arrivals, @departures[0])
-  Frontier { ..self, fewest_arrivals: 0, departures: added + @departures }
+  added = List.filled(@table.fewest_arrivals, @table.departures[0])
+  Frontier { ..self, table: Table(0, added + @table.departures) }
 }
 
 spec fn line_of(hours: [Hour], positions: [Size]) -> [Point] {
@@ -115,8 +111,8 @@ spec fn line_of(hours: [Hour], positions: [Size]) -> [Point] {
 
 // Whether these counts are above the table, or have no row in it.
 spec fn Frontier.is_exceeded(self, arrivals: Int, departures: Int) -> Bool {
-  at = arrivals - @fewest_arrivals
-  not (0 <= at < @departures.size and departures <= @departures[at])
+  at = arrivals - @table.fewest_arrivals
+  not (0 <= at < @table.departures.size and departures <= @table.departures[at])
 }
 
 fn rows_under(line: [Point], span: Span) -> List<Int> {

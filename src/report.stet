@@ -3,30 +3,27 @@ import unicode
 import ./capacity { Capacity }
 import ./exceedances { Exceedance }
 import ./frontier { Frontier }
-import ./hours { Count, Hour }
+import ./hours { Hour }
+import ./table { Table }
 
 // `hours` are the ones that `capacity` was estimated from.
 pub fn render(hours: [Hour], capacity: Capacity) -> Text {
   // What's laid out is that table, and all of the hours that were found above it.
   claim row_table called and exceedance_table called
-  claim before row_table(fewest, rows) {
-    fewest == capacity.envelope.fewest_arrivals and rows == capacity.envelope.departures
-  }
-
+  claim before row_table(shown) { shown == capacity.envelope.table }
   claim before exceedance_table(listed, exceeding, _) {
-    last exceedances.find(checked, fewest, rows) returned found
-      and fewest == capacity.envelope.fewest_arrivals
-      and rows == capacity.envelope.departures
+    last exceedances.find(checked, against) returned found
+      and against == capacity.envelope.table
       and checked == hours
       and listed == hours
       and exceeding == found
   }
 
   envelope = capacity.envelope
-  above = envelope.exceedances(hours)
-  gap = capacity.curve.largest_gap(envelope).to_fixed(1)
+  above = exceedances.find(hours, envelope.table)
+  gap = capacity.curve.largest_gap(envelope.table).to_fixed(1)
   sections = [
-    "Capacity envelope\n{row_table(envelope.fewest_arrivals, envelope.departures)}",
+    "Capacity envelope\n{row_table(envelope.table)}",
     "Hours above the envelope\n{exceedance_table(hours, above, "envelope")}",
     count_line(hours.size, above.size, "envelope")
       + "The table differs from the smooth curve by up to {gap} departures.\n",
@@ -39,24 +36,20 @@ pub fn render(hours: [Hour], capacity: Capacity) -> Text {
 pub fn render_frontier(hours: [Hour], frontier: Frontier) -> Text {
   // What's laid out is that table, its corners, and all of the hours that were found above it.
   claim row_table called and corner_table called and exceedance_table called
-  claim before row_table(fewest, rows) {
-    fewest == frontier.fewest_arrivals and rows == frontier.departures
-  }
-
+  claim before row_table(shown) { shown == frontier.table }
   claim before corner_table(listed, shown) { listed == hours and shown == frontier.corners }
   claim before exceedance_table(listed, exceeding, _) {
-    last exceedances.find(checked, fewest, rows) returned found
-      and fewest == frontier.fewest_arrivals
-      and rows == frontier.departures
+    last exceedances.find(checked, against) returned found
+      and against == frontier.table
       and checked == hours
       and listed == hours
       and exceeding == found
   }
 
-  above = exceedances.find(hours, frontier.fewest_arrivals, frontier.departures)
+  above = exceedances.find(hours, frontier.table)
   limits = frontier.limits
   sections = [
-    "Capacity frontier\n{row_table(frontier.fewest_arrivals, frontier.departures)}",
+    "Capacity frontier\n{row_table(frontier.table)}",
     "Corners\n{corner_table(hours, frontier.corners)}",
     "Hours above the frontier\n{exceedance_table(hours, above, "frontier")}",
     count_line(hours.size, above.size, "frontier")
@@ -67,9 +60,9 @@ pub fn render_frontier(hours: [Hour], frontier: Frontier) -> Text {
   sections.join("\n")
 }
 
-fn row_table(fewest_arrivals: Count, departures: [Int]) -> Text {
+fn row_table(table: Table) -> Text {
   var rows: List<List<Text>> = [["arrivals", "departures"]]
-  for at, limit in departures { rows.push(["{fewest_arrivals + at}", "{limit}"]) }
+  for at, limit in table.departures { rows.push(["{table.fewest_arrivals + at}", "{limit}"]) }
   unicode.format_table(rows, [:right, :right])
 }
 

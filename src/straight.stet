@@ -45,8 +45,8 @@ pub fn straightened(envelope: Envelope, hours: [Hour], allowed: Size, usual: Spa
   require envelope.has_row(usual.first), envelope.has_row(usual.last)
   require allowed < hours.size, every hour in hours { envelope.has_row(hour.arrivals) }
   require hours.count(hour => hour.departures > envelope.limit(hour.arrivals)) <= allowed
-  claim result.fewest_arrivals == envelope.fewest_arrivals
-  claim result.departures.size == envelope.departures.size
+  claim result.table.fewest_arrivals == envelope.table.fewest_arrivals
+  claim result.table.departures.size == envelope.table.departures.size
   claim hours.count(hour => hour.departures > result.limit(hour.arrivals)) <= allowed
   claim hours.count(hour => hour.departures >= result.limit(hour.arrivals)) > allowed
   claim is_unbeaten(result, hours, allowed, usual)
@@ -65,8 +65,8 @@ pub fn straightened(envelope: Envelope, hours: [Hour], allowed: Size, usual: Spa
   // under a convex table can't differ from it without having a lower end.
   var best = envelope
   for step in 0..steepest + 1 {
-    invariant best.fewest_arrivals == envelope.fewest_arrivals
-    invariant best.departures.size == envelope.departures.size
+    invariant best.table.fewest_arrivals == envelope.table.fewest_arrivals
+    invariant best.table.departures.size == envelope.table.departures.size
     invariant hours.count(hour => hour.departures > best.limit(hour.arrivals)) <= allowed
     invariant every at in usual.first..=usual.last { best.limit(at) <= envelope.limit(at) }
     invariant ends_are_lowest(

@@ -7,7 +7,7 @@ fn rows_of(rows: [Size], counts: [(Count, Count)], allowed: Size) -> List<Int> {
     hours_of(counts),
     allowed,
     span_of(0, rows.size - 1),
-  ).departures
+  ).table.departures
 }
 
 test "a table keeps its bend if each straight one that meets the cover is higher somewhere" {
@@ -28,12 +28,12 @@ test "a straight table has no negative row" {
 test "rows for stray counts may rise, and their hours count toward the cover" {
   envelope = Envelope.under(0, [10, 9, 8, 7, 7])
   hours = hours_of([(0, 10), (1, 9), (3, 1), (4, 5)])
-  expect straightened(envelope, hours, 0, span_of(1, 3)).departures == [11, 9, 7, 5, 5]
-  expect straightened(envelope, hours, 1, span_of(1, 3)).departures == [13, 9, 5, 1, 1]
+  expect straightened(envelope, hours, 0, span_of(1, 3)).table.departures == [11, 9, 7, 5, 5]
+  expect straightened(envelope, hours, 1, span_of(1, 3)).table.departures == [13, 9, 5, 1, 1]
 }
 
 test "one that ends at zero and covers more than it has to goes lower still" {
   hours = hours_of([(0, 7), (2, 2), (4, 9)])
   envelope = Envelope.under(0, [7, 6, 5, 4, 3])
-  expect straightened(envelope, hours, 1, span_of(2, 4)).departures == [7, 5, 3, 1, 0]
+  expect straightened(envelope, hours, 1, span_of(2, 4)).table.departures == [7, 5, 3, 1, 0]
 }

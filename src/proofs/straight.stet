@@ -79,9 +79,9 @@ proof fn same_ends_same_rows(envelope: Envelope, usual: Span, last_row: Int, ste
     } by {
       keeps_easing(
         envelope,
-        usual.first - envelope.fewest_arrivals,
-        at - envelope.fewest_arrivals,
-        usual.last - envelope.fewest_arrivals,
+        usual.first - envelope.table.fewest_arrivals,
+        at - envelope.table.fewest_arrivals,
+        usual.last - envelope.table.fewest_arrivals,
         step,
       )
     }
@@ -90,9 +90,9 @@ proof fn same_ends_same_rows(envelope: Envelope, usual: Span, last_row: Int, ste
 
 // No step after the one at `start` is greater than that one, so nor are those from `from` to `to`.
 proof fn keeps_easing(envelope: Envelope, start: Int, from: Int, to: Int, step: Int) {
-  require 0 <= start <= from < to < envelope.departures.size
-  require envelope.departures[start] - envelope.departures[start + 1] <= step
-  claim envelope.departures[from] <= envelope.departures[to] + step * (to - from)
+  require 0 <= start <= from < to < envelope.table.departures.size
+  require envelope.table.departures[start] - envelope.table.departures[start + 1] <= step
+  claim envelope.table.departures[from] <= envelope.table.departures[to] + step * (to - from)
   decreases to - start
 
   if start < from {
