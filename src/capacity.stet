@@ -10,7 +10,6 @@ import ./newton
 import ./span { Span }
 import ./straight
 import ./strays
-import ./table { is_padded }
 
 // The curve may not reach the envelope's ends, if those are far-off counts.
 pub data Capacity { envelope: Envelope, curve: Curve }
@@ -29,10 +28,7 @@ pub fn estimate(
   // Its first and last rows are for arrival counts that occurred, so it doesn't guess beyond them.
   claim if succeeds {
     (any hour in hours { hour.arrivals == result.envelope.table.fewest_arrivals })
-      and any hour in hours {
-        hour.arrivals
-          == result.envelope.table.fewest_arrivals + result.envelope.table.departures.size - 1
-      }
+      and any hour in hours { hour.arrivals == result.envelope.table.most_arrivals() }
   }
 
   // A planner who asks to cover every hour is never told that one of them was impossible.
@@ -79,9 +75,7 @@ pub fn estimate(
 spec fn obeys_rules(envelope: Envelope, hours: [Hour], allowed: Int, usual: Span) -> Bool {
   (every hour in hours { envelope.has_row(hour.arrivals) })
     and (any hour in hours { hour.arrivals == envelope.table.fewest_arrivals })
-    and (any hour in hours {
-      hour.arrivals == envelope.table.fewest_arrivals + envelope.table.departures.size - 1
-    })
+    and (any hour in hours { hour.arrivals == envelope.table.most_arrivals() })
     and hours.count(hour => hour.departures > envelope.limit(hour.arrivals)) <= allowed
     and hours.count(hour => hour.departures >= envelope.limit(hour.arrivals)) > allowed
     and straight.is_unbeaten(envelope, hours, allowed, usual)
@@ -219,24 +213,4 @@ fn ends(hours: [Hour], usual: Span) -> List<Count> {
 fn envelope_for(curve: Curve, hours: [Hour], allowed: Size) -> Envelope {
   all = Span.of_hours(hours)
   Envelope.under(curve.start, curve.rounded()).extended(all).lowest_covering(hours, allowed)
-}
-
-// Adds a row for each arrival count below the first. Level rows in front of a table that falls
-// would make a negative second difference, so they carry on its first step, which is 0 if it's
-// level.
-pub fn Capacity.from_zero(self) -> Capacity {
-  spec rows = @envelope.table.departures
-
-  // It ends where it did, and only the added rows are new.
-  claim is_padded(result.envelope.table, @envelope.table)
-  claim identical(result.curve, @curve)
-
-  // Each added row is above the next by the first step, so a level table repeats its first row.
-  claim every arrivals in 0..@envelope.table.fewest_arrivals {
-    result.envelope.table.departures[arrivals] - result.envelope.table.departures[arrivals + 1]
-      == if rows.size > 1 { rows[0] - rows[1] } else { 0 }
-  }
-
-  most = @envelope.table.fewest_arrivals + @envelope.table.departures.size - 1
-  Capacity { ..self, envelope: @envelope.extended(Span { first: 0, last: most }) }
 }

@@ -369,18 +369,3 @@ test "one hour is its own table" {
   envelope = estimate(hours_of([(arrivals, departures)]), each(0.01, 99, 100)).envelope
   expect envelope.table.fewest_arrivals == arrivals and envelope.table.departures == [departures]
 }
-
-test "from zero, a level table stays level, and one that falls carries on its first step" {
-  (rows, expected) = each<(List<Size>, List<Int>)>(
-    ([7], [7, 7, 7]),
-    ([7, 7], [7, 7, 7, 7]),
-    ([10, 7, 6], [16, 13, 10, 7, 6]),
-  )
-
-  fitted = Capacity { envelope: Envelope.under(2, rows), curve: Curve { start: 2, heights: [7.5] } }
-  padded = fitted.from_zero()
-  expect padded.envelope.table.fewest_arrivals == 0 and padded.envelope.table.departures == expected
-  expect padded.curve.largest_gap(padded.envelope.table)
-    == fitted.curve.largest_gap(fitted.envelope.table)
-  expect padded.from_zero().envelope == padded.envelope
-}

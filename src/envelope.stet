@@ -1,7 +1,7 @@
 // A table that's convex, and the ways to make one and to move it.
 import ./hours { Count, Hour, max_count }
 import ./span { Span }
-import ./table { Table }
+import ./table { Table, is_padded }
 
 pub type Envelope { pub readonly table: Table }
   // Its second differences are never negative.
@@ -122,8 +122,7 @@ proof fn keeps_rising(envelope: Envelope, from: Int, to: Int, step: Int) {
 // Adds rows so that the table runs over all of the `span`. It carries on its first step toward
 // fewer arrivals, which is the least that keeps it convex, and stays level toward more.
 pub fn Envelope.extended(self, span: Span) -> Envelope {
-  require span.first <= @table.fewest_arrivals,
-    @table.fewest_arrivals + @table.departures.size - 1 <= span.last
+  require span.first <= @table.fewest_arrivals, @table.most_arrivals() <= span.last
   claim result.table.fewest_arrivals == span.first and result.table.departures.size == span.size()
   claim every at, row in @table.departures {
     result.table.departures[@table.fewest_arrivals - span.first + at] == row
@@ -137,6 +136,24 @@ pub fn Envelope.extended(self, span: Span) -> Envelope {
   })
 
   Envelope { table: Table(span.first, departures) }
+}
+
+// Adds a row for each arrival count below the first. Level rows in front of a table that falls
+// would make a negative second difference, so they carry on its first step, which is 0 if it's
+// level.
+pub fn Envelope.from_zero(self) -> Envelope {
+  spec rows = @table.departures
+
+  // It ends where it did, and only the added rows are new.
+  claim is_padded(result.table, @table)
+
+  // Each added row is above the next by the first step, so a level table repeats its first row.
+  claim every arrivals in 0..@table.fewest_arrivals {
+    result.table.departures[arrivals] - result.table.departures[arrivals + 1]
+      == if rows.size > 1 { rows[0] - rows[1] } else { 0 }
+  }
+
+  @extended(Span { first: 0, last: @table.most_arrivals() })
 }
 
 // Returns a table for the same arrival counts that falls by `step` a row until it has `last_row`,

@@ -1,3 +1,4 @@
+import ./curve { Curve }
 import ./helpers { hours_of, span_of }
 
 fn rows_under(heights: [Size]) -> List<Int> { Envelope.under(0, heights).table.departures }
@@ -32,6 +33,20 @@ test "an extended table carries on its first step, and stays level after its las
   expect extended.table.fewest_arrivals == 3
     and extended.table.departures == [14, 12, 10, 8, 7, 7, 7]
   expect Envelope.under(5, [7]).extended(span_of(4, 6)).table.departures == [7, 7, 7]
+}
+
+test "from zero, a level table stays level, and one that falls carries on its first step" {
+  (rows, expected) = each<(List<Size>, List<Int>)>(
+    ([7], [7, 7, 7]),
+    ([7, 7], [7, 7, 7, 7]),
+    ([10, 7, 6], [16, 13, 10, 7, 6]),
+  )
+
+  (plain, curve) = (Envelope.under(2, rows), Curve { start: 2, heights: [7.5] })
+  padded = plain.from_zero()
+  expect padded.table.fewest_arrivals == 0 and padded.table.departures == expected
+  expect curve.largest_gap(padded.table) == curve.largest_gap(plain.table)
+  expect padded.from_zero() == padded
 }
 
 test "the table moves to the lowest level that leaves few enough hours above it" {

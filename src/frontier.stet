@@ -25,9 +25,7 @@ pub fn find(hours: [Hour], cover: Cover) -> Frontier {
   }
 
   claim (any hour in hours { hour.arrivals == result.table.fewest_arrivals })
-    and any hour in hours {
-      hour.arrivals == result.table.fewest_arrivals + result.table.departures.size - 1
-    }
+    and any hour in hours { hour.arrivals == result.table.most_arrivals() }
 
   // Each corner is a real hour, and the first in the input that has its counts.
   claim every position in result.corners {

@@ -41,11 +41,12 @@ fn run(max_steps: Size) -> u8 {
 
   // The report is made from the same hours and that table, which is extended only if that was
   // asked for.
-  claim before report.render(listed, shown) {
+  claim before report.render(listed, shown, curve) {
     last capacity.estimate(fitted, _, _) returned found
+      and identical(curve, found.curve)
       and listed == fitted
       and any cli.read<Options>(_, _, _, _, _) returned chosen {
-        identical(shown, if chosen.from_zero { found.from_zero() } else { found })
+        shown == if chosen.from_zero { found.envelope.from_zero() } else { found.envelope }
       }
   }
 
@@ -63,7 +64,7 @@ fn run(max_steps: Size) -> u8 {
   }
 
   claim if result == 0 and not wants_help() {
-    (last report.render(_, _) returned text and io.printed() == text.bytes)
+    (last report.render(_, _, _) returned text and io.printed() == text.bytes)
       or (last report.render_frontier(_, _) returned text and io.printed() == text.bytes)
   }
 
@@ -103,8 +104,8 @@ fn run(max_steps: Size) -> u8 {
     return report_error(4, "the fit didn't converge")
   }
 
-  shown = if options.from_zero { estimate.from_zero() } else { estimate }
-  print(report.render(counted, shown))
+  shown = if options.from_zero { estimate.envelope.from_zero() } else { estimate.envelope }
+  print(report.render(counted, shown, estimate.curve))
 }
 
 spec fn wants_help() -> Bool { cli.read<Options> failed cli.Error { reason: :help, .. } }

@@ -259,6 +259,12 @@ test "a reader that goes away ends the tool with 141" with scenarios {
   })
 }
 
+// Makes the report directly, without the command and its warnings.
+fn envelope_report(counted: [Hour], cover: Cover) -> Text {
+  found = capacity.estimate(counted, cover)
+  report.render(counted, found.envelope, found.curve)
+}
+
 // Changes one byte of a valid input, or truncates the input there.
 test "damaged input doesn't crash or hang the program" (position: u16, new_byte: u8?) {
   var input = copy morning
@@ -267,7 +273,7 @@ test "damaged input doesn't crash or hang the program" (position: u16, new_byte:
   counted = hours.parse(input) catch _ { return }
   _ = tasks.isolated(
     limits: tasks.Limits { cpu: :total(5s), memory: 1 << 28 },
-    () => report.render(counted, capacity.estimate(counted, 90)).size,
+    () => envelope_report(counted, 90).size,
   )
 }
 
@@ -669,7 +675,7 @@ test "a count gets a warning exactly when it's doubtful, and the report is as it
 
   input = as_csv(counts)
   counted = hours.parse(input)
-  stdout = report.render(counted, capacity.estimate(counted, cover))
+  stdout = envelope_report(counted, cover)
   with_tool(() => {
     expect run_command("--cover {cover}", input: input)
       == CommandResult { stdout, stderr: model_warnings(counts) }

@@ -1,27 +1,27 @@
 // Lays out the table, the hours that went above it, and a summary.
 import unicode
-import ./capacity { Capacity }
+import ./curve { Curve }
+import ./envelope { Envelope }
 import ./exceedances { Exceedance }
 import ./frontier { Frontier }
 import ./hours { Hour }
 import ./table { Table }
 
-// `hours` are the ones that `capacity` was estimated from.
-pub fn render(hours: [Hour], capacity: Capacity) -> Text {
+// `hours` are the ones that the envelope and its curve were fitted to.
+pub fn render(hours: [Hour], envelope: Envelope, curve: Curve) -> Text {
   // What's laid out is that table, and all of the hours that were found above it.
   claim row_table called and exceedance_table called
-  claim before row_table(shown) { shown == capacity.envelope.table }
+  claim before row_table(shown) { shown == envelope.table }
   claim before exceedance_table(listed, exceeding, _) {
     last exceedances.find(checked, against) returned found
-      and against == capacity.envelope.table
+      and against == envelope.table
       and checked == hours
       and listed == hours
       and exceeding == found
   }
 
-  envelope = capacity.envelope
   above = exceedances.find(hours, envelope.table)
-  gap = capacity.curve.largest_gap(envelope.table).to_fixed(1)
+  gap = curve.largest_gap(envelope.table).to_fixed(1)
   sections = [
     "Capacity envelope\n{row_table(envelope.table)}",
     "Hours above the envelope\n{exceedance_table(hours, above, "envelope")}",

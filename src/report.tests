@@ -1,12 +1,10 @@
-import ./curve { Curve }
-import ./envelope { Envelope }
 import ./helpers { hours_of }
 import ./hours { Count }
 
 // The table is 12, 10, 8, 7, 7 for 4 to 8 arrivals, and the curve runs from 5 arrivals to 7.
 fn summary_lines(counts: [(Count, Count)], heights: [F64]) -> List<Text> {
   envelope = Envelope.under(4, [12, 10, 8, 7, 7])
-  report = render(hours_of(counts), Capacity { envelope, curve: Curve { start: 5, heights } })
+  report = render(hours_of(counts), envelope, Curve { start: 5, heights })
   report.lines().last_items(2).map(line => "{line}")
 }
 

@@ -16,6 +16,8 @@ pub fn Table.new(fewest_arrivals: Count, take departures: List<Int>) -> Table {
   Table { fewest_arrivals, departures }
 }
 
+pub fn Table.most_arrivals(self) -> Int { @fewest_arrivals + @departures.size - 1 }
+
 pub fn Table.has_row(self, arrivals: Count) -> Bool {
   @fewest_arrivals <= arrivals < @fewest_arrivals + @departures.size
 }
