@@ -1,10 +1,9 @@
 // Goes from the hours to their table: fits a few curves, makes each whole, sets its level, and
 // keeps the lowest.
+import ./candidates
 import ./cover { Cover, allowed_above, is_enough }
 import ./curve { Curve }
 import ./envelope { Envelope }
-import ./fit
-import ./freaks
 import ./hours { Count, Hour }
 import ./newton
 import ./span { Span }
@@ -156,57 +155,14 @@ fn fit_capacity(hours: [Hour], allowed: Size, max_steps: Size) -> Capacity {
 
   usual = strays.usual_span(hours)
   counts = usual.counts_in(hours)
-  candidates = fit_candidates(hours, allowed, usual, max_steps)
-  best = candidates.min_by(curve => total(envelope_for(curve, hours, allowed), counts))
+  curves = candidates.curves(hours, allowed, usual, max_steps)
+  best = curves.min_by(curve => total(envelope_for(curve, hours, allowed), counts))
     else panic("there is a candidate")
 
   Capacity {
     envelope: straight.straightened(envelope_for(best, hours, allowed), hours, allowed, usual),
     curve: best,
   }
-}
-
-// Returns the curves that are worth trying, with the plainest first.
-fn fit_candidates(hours: [Hour], allowed: Size, usual: Span, max_steps: Size) -> List<Curve> {
-  // A few hours can't bend a curve that leaves a quarter of them above it.
-  rough = fit.fit_curve(hours, hours.size / 4, usual, max_steps)
-  calmed = freaks.set_aside(hours, allowed, rough)
-
-  // If the table has to cover busy hours with stray counts, it's better bent than lifted whole.
-  var starts: List<Count> = [usual.first]
-  if hours.any(hour => hour.arrivals < usual.first and F64(hour.departures) > rough.heights[0]) {
-    starts.push(Span.of_hours(hours).first)
-  }
-
-  var candidates = List<Curve>()
-  for start in starts {
-    for end in ends(hours, usual) {
-      span = Span { first: start, last: end }
-      candidates.push(fit.fit_curve(hours, allowed, span, max_steps))
-      if calmed is some(sample) {
-        candidates.push(fit.fit_curve(sample.hours, sample.allowed, span, max_steps))
-      }
-    }
-  }
-
-  candidates
-}
-
-// Returns where a curve might end: at the last usual count, or before a wide gap. A gentle slope
-// across a gap becomes whole steps at the start of the table, which tilt the rows that have hours.
-fn ends(hours: [Hour], usual: Span) -> List<Count> {
-  counts = usual.counts_in(hours)
-  var found: List<Count> = [usual.last]
-  for at in reverse 1..counts.size {
-    before = counts[at - 1]
-    if counts[at] - before <= strays.widest_gap(before - usual.first) { continue }
-
-    // Past more than a tenth of the hours, it could be the gap between the nights and the days.
-    if hours.count(hour => hour.arrivals > before) > hours.size / 10 { break }
-    found.push(before)
-  }
-
-  found
 }
 
 // Makes the curve whole, gives every hour a row, and sets the level.

@@ -346,19 +346,6 @@ test "odd hours that the generated tests have found" {
   check_freaks_ignored(days, days, [(0, 400)], 99.9)
 }
 
-// Returns where a curve might end, for 20 hours with 10 arrivals, 20 with 50, and these others.
-fn ends_with(others: [Count]) -> List<Count> {
-  arrivals = List<Count>.filled(20, 10) + List.filled(20, 50) + others
-  hours = hours_of(arrivals.map(count => (count, 0)))
-  ends(hours, Span.of_hours(hours))
-}
-
-test "a curve may end before a wide gap, unless that cuts off over a tenth of the hours" {
-  expect ends_with([]) == [50] and ends_with([56]) == [56] and ends_with([57]) == [57, 50]
-  expect ends_with([99, 99, 99, 500]) == [500, 99, 50]
-  expect ends_with([99, 99, 99, 99, 500]) == [500, 99]
-}
-
 test "the table runs from the fewest arrivals to the most, with no gaps" {
   envelope = estimate(hours_of([(34, 12), (30, 20)]), 100).envelope
   expect envelope.table.fewest_arrivals == 30 and envelope.table.departures == [20, 16, 14, 13, 12]
