@@ -1,5 +1,9 @@
-// Goes from the hours to their table: fits a few curves, makes each whole, sets its level, and
-// keeps the lowest.
+// Goes from the hours to their envelope, by keeping the lowest of several tables.
+//
+// `lowest_with_every_hour` makes a table from each of the candidate curves, and keeps the lowest.
+// But a stray hour with too many arrivals pulls up the end of every one of those curves. So
+// `lowest_with_or_without_strays` does that for all of the hours, then again with such strays left
+// out, and keeps the lowest of those.
 import ./candidates
 import ./cover { Cover, allowed_above, is_enough }
 import ./curve { Curve }
@@ -67,106 +71,94 @@ pub fn estimate(
     )
   }
 
-  lowest_capacity(hours, allowed_above(hours.size, cover), max_steps)
+  Goal(hours, allowed_above(hours.size, cover)).lowest_with_or_without_strays(max_steps)
 }
 
-// What `estimate` claims of a table, for this many hours `allowed` above it.
-spec fn obeys_rules(envelope: Envelope, hours: [Hour], allowed: Int, usual: Span) -> Bool {
-  (every hour in hours { envelope.has_row(hour.arrivals) })
-    and (any hour in hours { hour.arrivals == envelope.table.fewest_arrivals })
-    and (any hour in hours { hour.arrivals == envelope.table.most_arrivals() })
-    and hours.count(hour => hour.departures > envelope.limit(hour.arrivals)) <= allowed
-    and hours.count(hour => hour.departures >= envelope.limit(hour.arrivals)) > allowed
-    and straight.is_unbeaten(envelope, hours, allowed, usual)
+// The hours that a table is for, how many of them are `allowed` above it, and their arrival counts
+// that aren't stray.
+type Goal { hours: [Hour], allowed: Size, usual: Span } where allowed < hours.size
+  claim any hour in @hours { hour.arrivals == @usual.first }
+  claim any hour in @hours { hour.arrivals == @usual.last }
+
+fn Goal.new(hours: [Hour], allowed: Size) -> Goal {
+  Goal { hours, allowed, usual: strays.usual_span(hours) }
 }
 
-// A stray hour with too many arrivals pulls up the end of a curve. So a table that's fitted without
-// such hours takes over, if its other rows are lower on average.
-fn lowest_capacity(hours: [Hour], allowed: Size, max_steps: Size) -> Capacity {
-  require allowed < hours.size
-  claim if succeeds {
-    obeys_rules(result.envelope, hours, allowed, strays.usual_span(hours))
-  }
-
-  usual = strays.usual_span(hours)
-  all = Span.of_hours(hours)
-  var best = fit_capacity(hours, allowed, max_steps)
-  for other in fits_without_strays(hours, allowed, usual, max_steps) {
-    invariant obeys_rules(best.envelope, hours, allowed, usual)
-
-    extended = other.envelope.extended(all)
-    if is_lower_on_average(extended, best.envelope, hours, usual) {
-      covering = extended.lowest_covering(hours, allowed)
-      best = Capacity { ..other, envelope: straight.straightened(covering, hours, allowed, usual) }
-    }
-  }
-
-  best
+// What `estimate` claims of a table.
+spec fn Goal.is_met_by(self, envelope: Envelope) -> Bool {
+  (every hour in @hours { envelope.has_row(hour.arrivals) })
+    and (any hour in @hours { hour.arrivals == envelope.table.fewest_arrivals })
+    and (any hour in @hours { hour.arrivals == envelope.table.most_arrivals() })
+    and @hours.count(hour => hour.departures > envelope.limit(hour.arrivals)) <= @allowed
+    and @hours.count(hour => hour.departures >= envelope.limit(hour.arrivals)) > @allowed
+    and straight.is_unbeaten(envelope, @hours, @allowed, @usual)
 }
 
-// Returns tables that are fitted without the stray hours past the `usual` counts, or as many of
-// those as the cover can leave out. Each still meets the cover when it's carried on level.
-fn fits_without_strays(
-  hours: [Hour],
-  allowed: Size,
-  usual: Span,
-  max_steps: Size,
-) -> List<Capacity> {
-  require allowed < hours.size
+// Each stray that's left out uses up an allowed hour, unless it's covered anyway. So each of these
+// tables still meets the cover when it's carried on level.
+fn Goal.lowest_with_or_without_strays(self, max_steps: Size) -> Capacity {
+  claim if succeeds { @is_met_by(result.envelope) }
 
-  // The table is level past the usual counts, so the strays with the most departures are the first
-  // above it.
-  far = hours
-    .filter(hour => hour.arrivals > usual.last)
-    .sorted_by(hour => (-hour.departures, -hour.arrivals))
-  spent = min(far.size, allowed)
-  if spent == 0 { return [] }
+  var best = @lowest_with_every_hour(max_steps)
+  far = strays.past(@hours, @usual)
+  spent = min(far.size, @allowed)
+  if spent == 0 { return best }
 
   // If the other hours' own table covers the strays, they needn't use up any allowed hours.
-  others = hours.filter(hour => hour.arrivals <= usual.last)
-  alone = fit_capacity(others, min(allowed, others.size - 1), max_steps)
-  busy = far.count(hour => hour.departures > alone.envelope.limit(usual.last))
-  if busy == 0 and strays.usual_span(others).last == usual.last { return [alone] }
+  others = @hours.filter(hour => hour.arrivals <= @usual.last)
+  others_goal = Goal(others, min(@allowed, others.size - 1))
+  alone = others_goal.lowest_with_every_hour(max_steps)
+  busy = far.count(hour => hour.departures > alone.envelope.limit(@usual.last))
+  if busy == 0 and others_goal.usual.last == @usual.last { return @lower_of(best, alone) }
 
   // Quiet strays could use up hours that are needed for freaks, so it tries keeping those too.
-  var fits = List<Capacity>()
   if 0 < busy < spent {
-    fits.push(fit_capacity(others + far[busy..], allowed - busy, max_steps))
+    with_quiet = others + far[busy..]
+    best = @lower_of(best, Goal(with_quiet, @allowed - busy).lowest_with_every_hour(max_steps))
   }
 
-  // With these gone, other counts may be stray.
-  fits.push(lowest_capacity(others + far[spent..], allowed - spent, max_steps))
-  fits
+  // It leaves out as many as the cover allows. With those gone, other counts may be stray.
+  left = others + far[spent..]
+  @lower_of(best, Goal(left, @allowed - spent).lowest_with_or_without_strays(max_steps))
 }
 
-// Whether `one` is lower on average, either in the `usual` rows that have hours or in all of them.
-fn is_lower_on_average(one: Envelope, other: Envelope, hours: [Hour], usual: Span) -> Bool {
-  [usual.counts_in(hours), usual.counts()].any(counts => total(one, counts) < total(other, counts))
-}
+// In a tie, the plainer curve wins.
+fn Goal.lowest_with_every_hour(self, max_steps: Size) -> Capacity {
+  claim if succeeds { @is_met_by(result.envelope) }
 
-fn total(envelope: Envelope, counts: [Count]) -> Int { counts.sum(count => envelope.limit(count)) }
+  counts = @usual.counts_in(@hours)
+  curves = candidates.curves(@hours, @allowed, @usual, max_steps)
+  best =
+    curves.min_by(curve => total(@envelope_for(curve), counts)) else panic("there is a candidate")
 
-// Odd hours can bend a curve or hold its whole table up, so this keeps the lowest of a few tables.
-fn fit_capacity(hours: [Hour], allowed: Size, max_steps: Size) -> Capacity {
-  require allowed < hours.size
-  claim if succeeds {
-    obeys_rules(result.envelope, hours, allowed, strays.usual_span(hours))
-  }
-
-  usual = strays.usual_span(hours)
-  counts = usual.counts_in(hours)
-  curves = candidates.curves(hours, allowed, usual, max_steps)
-  best = curves.min_by(curve => total(envelope_for(curve, hours, allowed), counts))
-    else panic("there is a candidate")
-
-  Capacity {
-    envelope: straight.straightened(envelope_for(best, hours, allowed), hours, allowed, usual),
-    curve: best,
-  }
+  envelope = straight.straightened(@envelope_for(best), @hours, @allowed, @usual)
+  Capacity { envelope, curve: best }
 }
 
 // Makes the curve whole, gives every hour a row, and sets the level.
-fn envelope_for(curve: Curve, hours: [Hour], allowed: Size) -> Envelope {
-  all = Span.of_hours(hours)
-  Envelope.under(curve.start, curve.rounded()).extended(all).lowest_covering(hours, allowed)
+fn Goal.envelope_for(self, curve: Curve) -> Envelope {
+  Envelope.under(curve.start, curve.rounded())
+    .extended(Span.of_hours(@hours))
+    .lowest_covering(@hours, @allowed)
 }
+
+// `rival` was fitted without some of the strays. It takes over if it's lower on average, and then
+// has to meet this goal like any other table.
+fn Goal.lower_of(self, take best: Capacity, rival: Capacity) -> Capacity {
+  proved require @is_met_by(best.envelope)
+  claim @is_met_by(result.envelope)
+
+  extended = rival.envelope.extended(Span.of_hours(@hours))
+  if not @is_lower_on_average(extended, best.envelope) { return best }
+
+  covering = extended.lowest_covering(@hours, @allowed)
+  Capacity { ..rival, envelope: straight.straightened(covering, @hours, @allowed, @usual) }
+}
+
+// Whether `one` is lower on average, either in the usual rows that have hours or in all of them.
+fn Goal.is_lower_on_average(self, one: Envelope, other: Envelope) -> Bool {
+  (flown, all) = (@usual.counts_in(@hours), @usual.counts())
+  total(one, flown) < total(other, flown) or total(one, all) < total(other, all)
+}
+
+fn total(envelope: Envelope, counts: [Count]) -> Int { counts.sum(count => envelope.limit(count)) }

@@ -18,6 +18,14 @@ pub fn usual_span(hours: [Hour]) -> Span {
   Span { first: counts[low], last: counts[high] }
 }
 
+// Returns the stray hours with too many arrivals. A table is level past the `usual` counts, so
+// those with the most departures are the first to be above it, and they come first.
+pub fn past(hours: [Hour], usual: Span) -> List<Hour> {
+  hours
+    .filter(hour => hour.arrivals > usual.last)
+    .sorted_by(hour => (-hour.departures, -hour.arrivals))
+}
+
 // The most that neighboring arrival counts can differ without being cut off from each other, beside
 // counts whose ends are this far apart.
 pub fn widest_gap(width: Int) -> Int { width / 8 + 1 }
