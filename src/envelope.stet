@@ -1,4 +1,6 @@
 // A table that's convex, and the ways to make one and to move it.
+part proofs/envelope
+
 import ./hours { Count, Hour, max_count }
 import ./span { Span }
 import ./table { Table, is_padded }
@@ -8,6 +10,14 @@ pub type Envelope { pub readonly table: Table }
   claim every i in 2..@table.departures.size {
     @table.departures[i] - 2 * @table.departures[i - 1] + @table.departures[i - 2] >= 0
   }
+
+pub fn Envelope.has_row(self, arrivals: Count) -> Bool { @table.has_row(arrivals) }
+
+pub fn Envelope.limit(self, arrivals: Count) -> Int {
+  require @has_row(arrivals)
+
+  @table.limit(arrivals)
+}
 
 // Returns the highest table that's nowhere above `heights`, a curve's value at each arrival count.
 //
@@ -70,55 +80,6 @@ spec fn is_steepest(heights: [Size], rows: [Int], at: Int) -> Bool {
   0 < at < rows.size and not line_fits(heights, at, rows[at], rows[at - 1] - rows[at] + 1)
 }
 
-// No other table that's nowhere above the heights has a higher row than `Envelope.under` gives.
-pub proof fn under_is_highest(fewest_arrivals: Count, heights: [Size], other: Envelope) {
-  require other.table.departures.size == heights.size
-  require every at, height in heights { other.table.departures[at] <= height }
-  claim every at, row in Envelope.under(fewest_arrivals, heights).table.departures {
-    other.table.departures[at] <= row
-  }
-
-  spec rows = Envelope.under(fewest_arrivals, heights).table.departures
-  prove every at in 0..heights.size { other.table.departures[at] <= rows[at] } by {
-    row_is_highest(heights, rows, other, at)
-  }
-}
-
-// If `other` were higher at `at` but not at the next row, its step there would be the greater. It's
-// convex, so it would go on rising at least that fast, and break through the heights.
-proof fn row_is_highest(heights: [Size], rows: [Int], other: Envelope, at: Int) {
-  require rows.size == heights.size == other.table.departures.size, 0 <= at < rows.size
-  require every i, height in heights { other.table.departures[i] <= height }
-  require any height in heights { height == rows[rows.size - 1] }
-  require every i in 1..rows.size { is_steepest(heights, rows, i) }
-  claim other.table.departures[at] <= rows[at]
-  decreases rows.size - at
-
-  // The last row is the least height, and `other` never rises, so that row needs no argument.
-  if at < rows.size - 1 {
-    row_is_highest(heights, rows, other, at + 1)
-    spec step = rows[at] - rows[at + 1] + 1
-    if other.table.departures[at] > rows[at] {
-      prove every i in 0..=at {
-        rows[at + 1] + step * (at + 1 - i) <= other.table.departures[i]
-      } by {
-        keeps_rising(other, i, at, step)
-      }
-    }
-  }
-}
-
-// Going back from the row `to`, each step is at least as great as the one after that row.
-proof fn keeps_rising(envelope: Envelope, from: Int, to: Int, step: Int) {
-  require 0 <= from <= to < envelope.table.departures.size - 1
-  require envelope.table.departures[to] - envelope.table.departures[to + 1] >= step
-  claim envelope.table.departures[from] - envelope.table.departures[from + 1] >= step
-  claim envelope.table.departures[from] >= envelope.table.departures[to] + step * (to - from)
-  decreases to - from
-
-  if from < to { keeps_rising(envelope, from + 1, to, step) }
-}
-
 // Adds rows so that the table runs over all of the `span`. It carries on its first step toward
 // fewer arrivals, which is the least that keeps it convex, and stays level toward more.
 pub fn Envelope.extended(self, span: Span) -> Envelope {
@@ -160,8 +121,7 @@ pub fn Envelope.from_zero(self) -> Envelope {
 // at `last` arrivals, and then stays level.
 pub fn Envelope.straight(self, last: Count, last_row: Int, step: Int) -> Envelope {
   require last_row >= 0, step >= 0
-  claim result.table.fewest_arrivals == @table.fewest_arrivals
-    and result.table.departures.size == @table.departures.size
+  claim result.table.lines_up_with(@table)
   claim every at, row in result.table.departures {
     row == last_row + step * max(last - @table.fewest_arrivals - at, 0)
   }
@@ -173,19 +133,10 @@ pub fn Envelope.straight(self, last: Count, last_row: Int, step: Int) -> Envelop
   Envelope { table: Table(@table.fewest_arrivals, departures) }
 }
 
-pub fn Envelope.has_row(self, arrivals: Count) -> Bool { @table.has_row(arrivals) }
-
-pub fn Envelope.limit(self, arrivals: Count) -> Int {
-  require @has_row(arrivals)
-
-  @table.limit(arrivals)
-}
-
 // Moves the whole table up or down, to the lowest level that leaves at most `allowed` hours above.
 pub fn Envelope.lowest_covering(self, hours: [Hour], allowed: Size) -> Envelope {
   require allowed < hours.size, every hour in hours { @has_row(hour.arrivals) }
-  claim result.table.fewest_arrivals == @table.fewest_arrivals
-    and result.table.departures.size == @table.departures.size
+  claim result.table.lines_up_with(@table)
   claim hours.count(hour => hour.departures > result.limit(hour.arrivals)) <= allowed
 
   // Every row moves by the same amount, except that none goes below zero.

@@ -40,13 +40,14 @@ spec fn is_under(envelope: Envelope, usual: Span, last_row: Int, step: Int) -> B
     }
 }
 
-// Returns the lowest straight table that beats the envelope, or the envelope if none does.
+// Takes the lowest straight table that beats the envelope, or the envelope itself if none does, and
+// then moves it down as far as the cover allows. No row goes below zero, so a straight table that's
+// moved down can bend where it reaches zero.
 pub fn straightened(envelope: Envelope, hours: [Hour], allowed: Size, usual: Span) -> Envelope {
   require envelope.has_row(usual.first), envelope.has_row(usual.last)
   require allowed < hours.size, every hour in hours { envelope.has_row(hour.arrivals) }
   require hours.count(hour => hour.departures > envelope.limit(hour.arrivals)) <= allowed
-  claim result.table.fewest_arrivals == envelope.table.fewest_arrivals
-  claim result.table.departures.size == envelope.table.departures.size
+  claim result.table.lines_up_with(envelope.table)
   claim hours.count(hour => hour.departures > result.limit(hour.arrivals)) <= allowed
   claim hours.count(hour => hour.departures >= result.limit(hour.arrivals)) > allowed
   claim is_unbeaten(result, hours, allowed, usual)
@@ -54,42 +55,36 @@ pub fn straightened(envelope: Envelope, hours: [Hour], allowed: Size, usual: Spa
   // It promises no more than the envelope did, except in the rows for stray counts.
   claim every at in usual.first..=usual.last { result.limit(at) <= envelope.limit(at) }
 
-  tally = Tally(hours)
-  steepest = if usual.first < usual.last {
-    envelope.limit(usual.first) / (usual.last - usual.first)
-  } else {
-    0
-  }
+  sorted = SortedHours(hours)
+  width = usual.last - usual.first
+  steepest = if width > 0 { envelope.limit(usual.first) / width } else { 0 }
 
   // Of two straight tables, the one whose ends add up to less is lower on average. And one that's
   // under a convex table can't differ from it without having a lower end.
   var best = envelope
   for step in 0..steepest + 1 {
-    invariant best.table.fewest_arrivals == envelope.table.fewest_arrivals
-    invariant best.table.departures.size == envelope.table.departures.size
+    invariant best.table.lines_up_with(envelope.table)
     invariant hours.count(hour => hour.departures > best.limit(hour.arrivals)) <= allowed
     invariant every at in usual.first..=usual.last { best.limit(at) <= envelope.limit(at) }
-    invariant ends_are_lowest(
-      best.limit(usual.first) + best.limit(usual.last),
-      envelope,
-      hours,
-      allowed,
-      usual,
-      step,
-    )
+    invariant ends_are_lowest(sum_of_ends(best, usual), envelope, hours, allowed, usual, step)
 
     highest = highest_last_row(envelope, usual, step)
-    last_row = lowest_last_row(tally, allowed, usual.last, step, highest) else continue
-    if 2 * last_row + step * (usual.last - usual.first)
-        < best.limit(usual.first) + best.limit(usual.last) {
+    last_row = lowest_last_row(sorted, allowed, usual.last, step, highest) else continue
+    if 2 * last_row + step * width < sum_of_ends(best, usual) {
       best = envelope.straight(usual.last, last_row, step)
     }
   }
 
-  // One that ends at zero may cover more hours than it has to, and then it can go lower, and bend.
+  // The search stops at a last row of zero, where a table may still cover more than it has to.
   lowered = best.lowest_covering(hours, allowed)
   proof lowest_ends_are_unbeaten(lowered, envelope, hours, allowed, usual, steepest + 1)
   lowered
+}
+
+fn sum_of_ends(envelope: Envelope, usual: Span) -> Int {
+  require envelope.has_row(usual.first), envelope.has_row(usual.last)
+
+  envelope.limit(usual.first) + envelope.limit(usual.last)
 }
 
 // Returns how high a straight table with this step can end, and be nowhere above the envelope.
@@ -112,23 +107,29 @@ fn highest_last_row(envelope: Envelope, usual: Span, step: Int) -> Int {
 
 // Returns how low a straight table with this step can end, from 0 to `highest`, and leave at most
 // `allowed` hours above it.
-fn lowest_last_row(tally: Tally, allowed: Size, last: Count, step: Int, highest: Int) -> Int? {
+fn lowest_last_row(
+  sorted: SortedHours,
+  allowed: Size,
+  last: Count,
+  step: Int,
+  highest: Int,
+) -> Int? {
   claim if result is some(found) {
-    0 <= found <= highest and hours_above(tally.hours, last, found, step) <= allowed
+    0 <= found <= highest and hours_above(sorted.hours, last, found, step) <= allowed
   }
 
   claim every last_row in 0..=highest {
-    if hours_above(tally.hours, last, last_row, step) <= allowed {
+    if hours_above(sorted.hours, last, last_row, step) <= allowed {
       result is some(found) and found <= last_row
     }
   }
 
-  if highest < 0 or tally.count_above(last, highest, step) > allowed { return none }
+  if highest < 0 or sorted.count_above(last, highest, step) > allowed { return none }
 
   var too_low = -1, enough = highest
   while too_low + 1 < enough {
     middle = too_low + (enough - too_low) / 2
-    if tally.count_above(last, middle, step) <= allowed {
+    if sorted.count_above(last, middle, step) <= allowed {
       enough = middle
     } else {
       too_low = middle
@@ -138,52 +139,53 @@ fn lowest_last_row(tally: Tally, allowed: Size, last: Count, step: Int, highest:
   enough
 }
 
-// The departures at each arrival count, in rising order. There may be thousands of steps to try,
+// The hours at each arrival count, by rising departures. There may be thousands of steps to try,
 // which is too many to look at every hour for each.
-type Tally { columns: Map<Count, List<Point>>, hours: ProofOnly<List<Hour>> }
-  claim every hour in @hours { @columns.has(hour.arrivals) }
-  claim every arrivals, column in @columns { is_column(column, @hours, arrivals) }
+type SortedHours { by_arrivals: Map<Count, List<Point>>, hours: ProofOnly<List<Hour>> }
+  claim every hour in @hours { @by_arrivals.has(hour.arrivals) }
+  claim every arrivals, group in @by_arrivals { is_sorted_group(group, @hours, arrivals) }
 
-spec fn is_column(column: [Point], hours: [Hour], arrivals: Count) -> Bool {
-  (every i in 0..column.size {
-    every j in 0..i { column[j].departures <= column[i].departures }
+// Whether `group` has the departures of just the hours with these arrivals, in rising order.
+spec fn is_sorted_group(group: [Point], hours: [Hour], arrivals: Count) -> Bool {
+  (every i in 0..group.size {
+    every j in 0..i { group[j].departures <= group[i].departures }
   })
     and every row: Int {
-      column.count(point => point.departures > row)
+      group.count(point => point.departures > row)
         == hours.count(hour => hour.arrivals == arrivals and hour.departures > row)
     }
 }
 
-fn Tally.new(hours: [Hour]) -> Tally {
+fn SortedHours.new(hours: [Hour]) -> SortedHours {
   claim result.hours == hours
 
-  var columns = Map<Count, List<Point>>()
+  var by_arrivals = Map<Count, List<Point>>()
   groups = hours.map(hour => hour.point()).group_by(point => point.arrivals)
-  for arrivals, group in groups {
-    var column = group
-    column.sort_by_int(point => point.departures)
-    columns[arrivals] = column
+  for arrivals, unsorted in groups {
+    var group = unsorted
+    group.sort_by_int(point => point.departures)
+    by_arrivals[arrivals] = group
   }
 
-  Tally { columns, hours: proof_only(hours) }
+  SortedHours { by_arrivals, hours: proof_only(hours) }
 }
 
-fn Tally.count_above(self, last: Count, last_row: Int, step: Int) -> Int {
+fn SortedHours.count_above(self, last: Count, last_row: Int, step: Int) -> Int {
   claim result == hours_above(@hours, last, last_row, step)
 
   var above = 0
-  for arrivals, column in @columns {
+  for arrivals, group in @by_arrivals {
     invariant above == @hours.count(
       hour => not _rest.has(hour.arrivals)
         and hour.departures > last_row + step * max(last - hour.arrivals, 0)
     )
 
     row = last_row + step * max(last - arrivals, 0)
-    covered = column.partition_point(point => point.departures <= row)
-    prove column[covered..].count(point => point.departures > row) == column.size - covered
-    prove column.size - covered
+    covered = group.partition_point(point => point.departures <= row)
+    prove group[covered..].count(point => point.departures > row) == group.size - covered
+    prove group.size - covered
       == @hours.count(hour => hour.arrivals == arrivals and hour.departures > row)
-    above += column.size - covered
+    above += group.size - covered
   }
 
   above

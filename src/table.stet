@@ -29,6 +29,11 @@ pub fn Table.limit(self, arrivals: Count) -> Int {
   @departures[arrivals - @fewest_arrivals]
 }
 
+// Whether the two have rows for the same arrival counts.
+pub spec fn Table.lines_up_with(self, other: Table) -> Bool {
+  @fewest_arrivals == other.fewest_arrivals and @departures.size == other.departures.size
+}
+
 // Whether `padded` is `plain`, after a row for each arrival count below its first.
 pub spec fn is_padded(padded: Table, plain: Table) -> Bool {
   padded.fewest_arrivals == 0

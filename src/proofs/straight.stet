@@ -37,22 +37,14 @@ proof fn lowest_ends_are_unbeaten(
   require every at in usual.first..=usual.last { best.limit(at) <= envelope.limit(at) }
   require steps > 0,
     usual.first == usual.last or steps * (usual.last - usual.first) > envelope.limit(usual.first)
-  require ends_are_lowest(
-    best.limit(usual.first) + best.limit(usual.last),
-    envelope,
-    hours,
-    allowed,
-    usual,
-    steps,
-  )
+  require ends_are_lowest(sum_of_ends(best, usual), envelope, hours, allowed, usual, steps)
   claim is_unbeaten(best, hours, allowed, usual)
 
   prove every last_row: Int {
     every step: Int {
       if step >= 0
           and is_under(best, usual, last_row, step)
-          and best.limit(usual.first) + best.limit(usual.last)
-            <= 2 * last_row + step * (usual.last - usual.first) {
+          and sum_of_ends(best, usual) <= 2 * last_row + step * (usual.last - usual.first) {
         not beats(best, usual, last_row, step)
       }
     }
@@ -64,16 +56,14 @@ proof fn lowest_ends_are_unbeaten(
 // If a straight table is under a convex one and has the same ends, it has the same rows.
 proof fn same_ends_same_rows(envelope: Envelope, usual: Span, last_row: Int, step: Int) {
   claim if is_under(envelope, usual, last_row, step)
-      and envelope.limit(usual.first) + envelope.limit(usual.last)
-        <= 2 * last_row + step * (usual.last - usual.first) {
+      and sum_of_ends(envelope, usual) <= 2 * last_row + step * (usual.last - usual.first) {
     every at in usual.first..=usual.last {
       envelope.limit(at) <= last_row + step * (usual.last - at)
     }
   }
 
   if is_under(envelope, usual, last_row, step)
-      and envelope.limit(usual.first) + envelope.limit(usual.last)
-        <= 2 * last_row + step * (usual.last - usual.first) {
+      and sum_of_ends(envelope, usual) <= 2 * last_row + step * (usual.last - usual.first) {
     prove every at in usual.first..usual.last {
       envelope.limit(at) <= last_row + step * (usual.last - at)
     } by {
