@@ -10,7 +10,7 @@ pub type Count = Int where 0 <= it <= max_count
 // One row of the input. Its name is the cells other than the two counts.
 pub data Hour { line: Int, name: Text, arrivals: Count, departures: Count }
 
-// An hour's two counts, which are all that shape a frontier.
+// An hour's two counts without its line and name, for code that groups or sorts many hours.
 pub data Point { arrivals: Count, departures: Count }
 
 pub fn Hour.point(self) -> Point { Point { arrivals: @arrivals, departures: @departures } }
@@ -82,7 +82,8 @@ data Header { size: Int, arrivals_at: Int, departures_at: Int }
 
 // This doesn't use `csv.named_reader`, which refuses a repeated heading in any column.
 fn read_rows(text: Str) -> List<Hour> {
-  // An hour has a line of its own, with a comma in it. No rows are read under a heading that does.
+  // Every hour is on a line of its own, and has a comma in it. So a heading that had swallowed one
+  // would have a comma after a line break, and no rows are read if any heading has such a comma.
   claim before read_to_end(source, _) {
     every heading in source.row {
       every at, byte in heading.bytes {
@@ -161,7 +162,7 @@ fn next_row(edit reader: csv.Reader) -> Bool {
     fail error
   }
 
-  if has_row and reader.row.any(cell => cell.has('\n') or cell.has('\r')) {
+  if has_row and reader.row.any(cell => first_line_break(cell) is not none) {
     fail Problem.line_break(reader.line)
   }
 
@@ -171,12 +172,16 @@ fn next_row(edit reader: csv.Reader) -> Bool {
 // A heading may span lines, but a comma on a later one could be an hour's, after a stray quote.
 fn check_headings(reader: csv.Reader) {
   for heading in reader.row {
-    if heading.bytes.find_where(byte => byte == '\n' or byte == '\r') is some(at)
-        and heading.bytes[at..].has(',') {
+    if first_line_break(heading) is some(at) and heading.bytes[at..].has(',') {
       fail Problem.row_in_heading(reader.line)
     }
   }
 }
+
+// A CR counts by itself too, since some programs end their lines that way.
+const line_breaks = ascii_set("\n\r")
+
+fn first_line_break(cell: Str) -> Int? { cell.bytes.find_in(line_breaks) }
 
 // Finds a heading in the reader's current row.
 fn find_column(reader: csv.Reader, wanted: Str) -> Int {
