@@ -179,9 +179,9 @@ fn check_headings(reader: csv.Reader) {
 }
 
 // A CR counts by itself too, since some programs end their lines that way.
-const line_breaks = ascii_set("\n\r")
-
-fn first_line_break(cell: Str) -> Int? { cell.bytes.find_in(line_breaks) }
+fn first_line_break(cell: Str) -> Int? {
+  cell.bytes.find_where(byte => byte == '\n' or byte == '\r')
+}
 
 // Finds a heading in the reader's current row.
 fn find_column(reader: csv.Reader, wanted: Str) -> Int {

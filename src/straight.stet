@@ -70,7 +70,7 @@ pub fn straightened(envelope: Envelope, hours: [Hour], allowed: Size, usual: Spa
 
     highest = highest_last_row(envelope, usual, step)
     last_row = lowest_last_row(sorted, allowed, usual.last, step, highest) else continue
-    if 2 * last_row + step * width < sum_of_ends(best, usual) {
+    if 2 * last_row + step * width < best.limit(usual.first) + best.limit(usual.last) {
       best = envelope.straight(usual.last, last_row, step)
     }
   }
@@ -79,12 +79,6 @@ pub fn straightened(envelope: Envelope, hours: [Hour], allowed: Size, usual: Spa
   lowered = best.lowest_covering(hours, allowed)
   proof lowest_ends_are_unbeaten(lowered, envelope, hours, allowed, usual, steepest + 1)
   lowered
-}
-
-fn sum_of_ends(envelope: Envelope, usual: Span) -> Int {
-  require envelope.has_row(usual.first), envelope.has_row(usual.last)
-
-  envelope.limit(usual.first) + envelope.limit(usual.last)
 }
 
 // Returns how high a straight table with this step can end, and be nowhere above the envelope.

@@ -1,6 +1,12 @@
 // The lemmas behind the claim that no straight table beats the envelope.
 part of straight
 
+spec fn sum_of_ends(envelope: Envelope, usual: Span) -> Int {
+  require envelope.has_row(usual.first), envelope.has_row(usual.last)
+
+  envelope.limit(usual.first) + envelope.limit(usual.last)
+}
+
 // Whether `ends` is at most the sum of the end rows of each straight table that meets the cover, is
 // under the envelope, and has a step below `steps`.
 spec fn ends_are_lowest(
