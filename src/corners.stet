@@ -22,7 +22,6 @@ pub fn find(points: [Point]) -> List<Point> {
     // Every hour beyond the latest corner has fewer departures, so the line goes on falling.
     invariant is_top_for(corner, tops, corner.arrivals)
 
-    proof next_falls(tops, corner, next)
     found.push(next)
     corner = next
   }

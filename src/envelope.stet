@@ -44,11 +44,7 @@ pub fn Envelope.under(fewest_arrivals: Count, heights: [Size]) -> Envelope {
     invariant line_fits(heights, at - 1, rows[at - 1], step)
     invariant every i in at..rows.size { is_steepest(heights, rows, i) }
 
-    while stays_under(heights[..at], rows[at], step + 1) {
-      invariant line_fits(heights, at, rows[at], step)
-
-      step += 1
-    }
+    while stays_under(heights[..at], rows[at], step + 1) { step += 1 }
 
     rows[at - 1] = rows[at] + step
   }

@@ -75,7 +75,6 @@ pub fn find(hours: [Hour], cover: Cover) -> Frontier {
   }
 
   prove every point in kept { not frontier.is_exceeded(point.arrivals, point.departures) } by {
-    prove all.first <= point.arrivals <= all.last
     corners.row_covers(line, kept, point, frontier.table.departures[point.arrivals - all.first])
   }
 

@@ -43,14 +43,6 @@ proof fn outdoes_too(corner: Point, best: Point, other: Point, point: Point) {
       - headroom(corner, other, best.arrivals, best.departures) * (point.arrivals - corner.arrivals)
 }
 
-// The line falls to the next corner, and the hours beyond that are under the line, so lower still.
-proof fn next_falls(points: [Point], corner: Point, next: Point) {
-  require is_top_for(corner, points, corner.arrivals),
-    points.has(next),
-    is_next(points, corner, next)
-  claim next.departures < corner.departures and is_top_for(next, points, next.arrivals)
-}
-
 // A line that's over the busiest hour at each arrival count is over all of the hours.
 proof fn stays_over(points: [Point], tops: [Point], from: Point, to: Point) {
   require has_tops(tops, points), is_next(tops, from, to)
