@@ -162,7 +162,7 @@ fn next_row(edit reader: csv.Reader) -> Bool {
     fail error
   }
 
-  if has_row and reader.row.any(cell => first_line_break(cell) is not none) {
+  if has_row and reader.row.any(cell => has_line_break(cell)) {
     fail Problem.line_break(reader.line)
   }
 
@@ -172,16 +172,20 @@ fn next_row(edit reader: csv.Reader) -> Bool {
 // A heading may span lines, but a comma on a later one could be an hour's, after a stray quote.
 fn check_headings(reader: csv.Reader) {
   for heading in reader.row {
-    if first_line_break(heading) is some(at) and heading.bytes[at..].has(',') {
-      fail Problem.row_in_heading(reader.line)
-    }
+    if has_comma_after_line_break(heading.bytes) { fail Problem.row_in_heading(reader.line) }
   }
 }
 
-// A CR counts by itself too, since some programs end their lines that way.
-fn first_line_break(cell: Str) -> Int? {
-  cell.bytes.find_where(byte => byte == '\n' or byte == '\r')
+fn has_comma_after_line_break(cell: [u8]) -> Bool {
+  claim result or every at, byte in cell {
+    if byte == '\n' or byte == '\r' { not cell[at..].has(',') }
+  }
+
+  cell.find_last(',') is some(comma) and has_line_break(cell[..comma])
 }
+
+// A CR counts by itself too, since some programs end their lines that way.
+fn has_line_break(cell: [u8]) -> Bool { cell.has('\n') or cell.has('\r') }
 
 // Finds a heading in the reader's current row.
 fn find_column(reader: csv.Reader, wanted: Str) -> Int {
