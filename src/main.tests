@@ -1,6 +1,7 @@
 // These tests run the real main on a simulated machine.
 import tasks
 import server/scenarios { CommandResult, run_command, start_command }
+import ./command/reports { count_text, envelope_report, frontier_report, table_text }
 import ./helpers
 import ./hours { Count }
 import ./model
@@ -121,21 +122,9 @@ test "a heading may span lines" with scenarios {
     "\"date, local\n(summer time)\",arrivals,departures\na,2,20\nb,3,17\nc,3,25\nd,4,14\n",
   )
 
-  expected = """
-    Capacity envelope
-    arrivals  departures
-           2          20
-           3          17
-           4          14
-
-    Hours above the envelope
-    line  arrivals  departures  envelope  excess  hour
-       5         3          25        17       8  c
-
-    1 of 4 hours went above the envelope.
-    The table differs from the smooth curve by up to 0.0 departures.
-
-    """
+  expected = envelope_report(fewest: 2, rows: [20, 17, 14], total: 4, gap: "0.0", above: [
+    (5, 3, 25, 17, 8, "c"),
+  ])
 
   with_tool(() => {
     expect run_command("--cover 75", input: input) == CommandResult { stdout: expected }
@@ -146,29 +135,14 @@ test "a spreadsheet's export is read, and its other columns name the hours" with
   input = "\u{feff}Day, DEPARTURES ,time,Arrivals\r\n1 May,20,06:00,2\r\n"
     + "1 May, \"20\" ,07:00,\u{a0}3\r\n\"1 May, fog\",25,08\u{1b}00,4\r\n1 May,15,,5\r\n"
     + "1 May,9,10:00,6\r\n  \r\n"
-  stdout = """
-    Capacity frontier
-    arrivals  departures
-           2          20
-           3          20
-           4          17
-           5          15
-           6           9
-
-    Corners
-    line  arrivals  departures  hour
-       3         3          20  1 May 07:00
-       5         5          15  1 May
-       6         6           9  1 May 10:00
-
-    Hours above the frontier
-    line  arrivals  departures  frontier  excess  hour
-       4         4          25        17       8  1 May, fog 08\u{fffd}00
-
-    1 of 5 hours went above the frontier.
-    Most in an hour: arrivals 6, departures 20, together 23.
-
-    """
+  stdout = frontier_report(
+    fewest: 2,
+    rows: [20, 20, 17, 15, 9],
+    corners: [(3, 3, 20, "1 May 07:00"), (5, 5, 15, "1 May"), (6, 6, 9, "1 May 10:00")],
+    total: 5,
+    limits: (6, 20, 23),
+    above: [(4, 4, 25, 17, 8, "1 May, fog 08\u{fffd}00")],
+  )
 
   with_tool(() => {
     expect run_command("- --frontier --cover 80", input: input) == CommandResult { stdout }
@@ -186,7 +160,7 @@ test "a file that's cut inside its last count is read as it stands" with scenari
 test "a row of totals is read as an hour" with scenarios {
   with_tool(() => {
     expect run_command("", input: concat([morning, "Total,45,125\n"])).stdout
-      .starts_with(table_of(2, List.filled(44, 125)))
+      .starts_with(table_text("envelope", 2, List.filled(44, 125)))
   })
 }
 
@@ -260,7 +234,7 @@ test "a reader that goes away ends the tool with 141" with scenarios {
 }
 
 // Makes the report directly, without the command and its warnings.
-fn envelope_report(counted: [Hour], cover: Cover) -> Text {
+fn direct_report(counted: [Hour], cover: Cover) -> Text {
   found = capacity.estimate(counted, cover)
   report.render(counted, found.envelope, found.curve)
 }
@@ -273,7 +247,7 @@ test "damaged input doesn't crash or hang the program" (position: u16, new_byte:
   counted = hours.parse(input) catch _ { return }
   _ = tasks.isolated(
     limits: tasks.Limits { cpu: :total(5s), memory: 1 << 28 },
-    () => envelope_report(counted, 90).size,
+    () => direct_report(counted, 90).size,
   )
 }
 
@@ -358,9 +332,8 @@ fn check_report(counts: [(Count, Count)], cover: Cover) {
     }
   }
 
-  total = if counts.size == 1 { "1 hour" } else { "{counts.size.with_commas()} hours" }
   expect sections[2]
-    == "{above.size.with_commas()} of {total} went above the envelope.\n"
+    == count_text("envelope", above.size, counts.size)
       + "The table differs from the smooth curve by up to {gap.to_fixed(1)} departures.\n"
 
   // The order of the rows changes neither the table nor the summary.
@@ -394,29 +367,15 @@ test "by default, one hour in a hundred may be above the table" with scenarios {
   })
 }
 
-// An envelope with these rows, from `fewest` arrivals on, as it's printed.
-fn table_of(fewest: Int, rows: [Int]) -> Text {
-  var text = "Capacity envelope\narrivals  departures\n"
-  for at, row in rows {
-    text.add("{fewest + at}".pad_start(8) + "{row}\n".pad_start(13))
-  }
-
-  text
-}
-
-// The report on such an envelope, if no hour is above it.
-fn report_of(fewest: Int, rows: [Int], total: Int, gap: Str) -> Text {
-  table_of(fewest, rows)
-    + "\nHours above the envelope\nnone\n\n0 of {total} hours went above the envelope.\n"
-    + "The table differs from the smooth curve by up to {gap} departures.\n"
-}
-
 test "the envelope doesn't rise above a level table that covers every hour" with scenarios {
   with_tool(() => {
-    expect run_command("", input: as_csv([(0, 0), (20, 40), (40, 30)]))
-      == CommandResult { stdout: report_of(0, List.filled(41, 40), 3, "9.7") }
-    expect run_command("--from-zero", input: as_csv([(2, 0), (8, 12), (14, 9)]))
-      == CommandResult { stdout: report_of(0, List.filled(15, 12), 3, "2.7") }
+    expect run_command("", input: as_csv([(0, 0), (20, 40), (40, 30)])) == CommandResult {
+      stdout: envelope_report(fewest: 0, rows: List.filled(41, 40), total: 3, gap: "9.7"),
+    }
+
+    expect run_command("--from-zero", input: as_csv([(2, 0), (8, 12), (14, 9)])) == CommandResult {
+      stdout: envelope_report(fewest: 0, rows: List.filled(15, 12), total: 3, gap: "2.7"),
+    }
   })
 }
 
@@ -426,7 +385,8 @@ test "a lower cover doesn't stop a straight table from falling" with scenarios {
     (arrivals, min(46, 70 - arrivals) - hour % 17)
   })
 
-  stdout = report_of(10, List.filled_by(31, at => 60 - at), 720, "6.2")
+  stdout =
+    envelope_report(fewest: 10, rows: List.filled_by(31, at => 60 - at), total: 720, gap: "6.2")
   with_tool(() => {
     expect run_command("", input: as_csv(counts)) == CommandResult { stdout }
     expect run_command("--cover 100", input: as_csv(counts)).stdout.cut_text("\n\n").0
@@ -438,22 +398,19 @@ test "a mistyped arrival count is listed if the cover can leave it out, and else
     with scenarios {
   rows: List<Int> = [18, 16, 15, 14, 13, 12, 11]
   input = hours_on(0, rows, 120, [(40, 13)])
-  stdout = table_of(0, rows + List.filled(34, 11)) + """
-
-    Hours above the envelope
-    line  arrivals  departures  envelope  excess  hour
-     122        40          13        11       2  h120
-
-    1 of 121 hours went above the envelope.
-    The table differs from the smooth curve by up to 0.3 departures.
-
-    """
+  stdout = envelope_report(
+    fewest: 0,
+    rows: rows + List.filled(34, 11),
+    total: 121,
+    gap: "0.3",
+    above: [(122, 40, 13, 11, 2, "h120")],
+  )
 
   stderr = "runway: warning: line 122: 40 arrivals is far above the usual peak of 6\n"
   with_tool(() => {
     expect run_command("", input: input) == CommandResult { stdout, stderr }
     expect run_command("--cover 100", input: input).stdout
-      .starts_with(table_of(0, rows[..4] + List.filled(37, 13)))
+      .starts_with(table_text("envelope", 0, rows[..4] + List.filled(37, 13)))
   })
 }
 
@@ -470,7 +427,8 @@ fn hours_on(fewest: Int, rows: [Int], size: Size, odd: [(Count, Count)]) -> Text
 
 test "the rows for a stray count with few arrivals carry on the first step" with scenarios {
   input = hours_on(10, [20, 17, 15, 14, 13], 120, [(6, 0)])
-  stdout = report_of(6, [32, 29, 26, 23, 20, 17, 15, 14, 13], 121, "0.2")
+  stdout =
+    envelope_report(fewest: 6, rows: [32, 29, 26, 23, 20, 17, 15, 14, 13], total: 121, gap: "0.2")
   with_tool(() => {
     expect run_command("", input: input) == CommandResult { stdout }
   })
@@ -478,16 +436,13 @@ test "the rows for a stray count with few arrivals carry on the first step" with
 
 test "a stray hour that the other hours' table covers uses up no allowed hour" with scenarios {
   rows: List<Int> = [18, 16, 15, 14, 13, 12, 11]
-  stdout = table_of(0, rows + List.filled(6, 11)) + """
-
-    Hours above the envelope
-    line  arrivals  departures  envelope  excess  hour
-     123         3          19        14       5  h121
-
-    1 of 122 hours went above the envelope.
-    The table differs from the smooth curve by up to 0.8 departures.
-
-    """
+  stdout = envelope_report(
+    fewest: 0,
+    rows: rows + List.filled(6, 11),
+    total: 122,
+    gap: "0.8",
+    above: [(123, 3, 19, 14, 5, "h121")],
+  )
 
   with_tool(() => {
     expect run_command("", input: hours_on(0, rows, 120, [(12, 5), (3, 19)]))
@@ -497,16 +452,13 @@ test "a stray hour that the other hours' table covers uses up no allowed hour" w
 
 test "if the cover can leave out only one of two stray hours, it's the busier" with scenarios {
   rows: List<Int> = [18, 16, 15, 14, 13, 12, 11]
-  stdout = table_of(0, rows + List.filled(8, 11)) + """
-
-    Hours above the envelope
-    line  arrivals  departures  envelope  excess  hour
-     213        12          13        11       2  h211
-
-    1 of 212 hours went above the envelope.
-    The table differs from the smooth curve by up to 0.3 departures.
-
-    """
+  stdout = envelope_report(
+    fewest: 0,
+    rows: rows + List.filled(8, 11),
+    total: 212,
+    gap: "0.3",
+    above: [(213, 12, 13, 11, 2, "h211")],
+  )
 
   with_tool(() => {
     expect run_command("--cover 99.5", input: hours_on(0, rows, 210, [(14, 0), (12, 13)]))
@@ -521,23 +473,7 @@ fn morning_with(departures: Count) -> Text {
 }
 
 test "a mistyped count that becomes the capacity gets a warning" with scenarios {
-  stdout = """
-    Capacity envelope
-    arrivals  departures
-           2         190
-           3         190
-           4         190
-           5         190
-           6         190
-           7         190
-
-    Hours above the envelope
-    none
-
-    0 of 10 hours went above the envelope.
-    The table differs from the smooth curve by up to 0.0 departures.
-
-    """
+  stdout = envelope_report(fewest: 2, rows: List.filled(6, 190), total: 10, gap: "0.0")
 
   stderr = "runway: warning: line 6: 190 departures is far above the usual peak of 20\n"
   with_tool(() => {
@@ -547,24 +483,13 @@ test "a mistyped count that becomes the capacity gets a warning" with scenarios 
 
 test "with a usual peak of 20, 51 gets a warning even if it's listed, and 50 doesn't"
     with scenarios {
-  stdout = """
-    Capacity envelope
-    arrivals  departures
-           2          20
-           3          17
-           4          15
-           5          13
-           6          12
-           7          11
-
-    Hours above the envelope
-    line  arrivals  departures  envelope  excess  hour
-       6         5          51        13      38  h4
-
-    1 of 10 hours went above the envelope.
-    The table differs from the smooth curve by up to 0.9 departures.
-
-    """
+  stdout = envelope_report(
+    fewest: 2,
+    rows: [20, 17, 15, 13, 12, 11],
+    total: 10,
+    gap: "0.9",
+    above: [(6, 5, 51, 13, 38, "h4")],
+  )
 
   stderr = "runway: warning: line 6: 51 departures is far above the usual peak of 20\n"
   with_tool(() => {
@@ -576,36 +501,13 @@ test "with a usual peak of 20, 51 gets a warning even if it's listed, and 50 doe
 test "warnings are in the order of the input, with arrivals first" with scenarios {
   input = "hour,arrivals,departures\nh0,1,9\nh1,2,8\nh2,3,7\nh3,17,40\nh4,2,5\nh5,1,2\n"
     + "h6,3,4\nh7,2,8\nh8,1,9\nh9,3,7\nh10,2,29\n"
-  stdout = """
-    Capacity envelope
-    arrivals  departures
-           1           9
-           2           8
-           3           7
-           4           6
-           5           5
-           6           4
-           7           3
-           8           2
-           9           1
-          10           0
-          11           0
-          12           0
-          13           0
-          14           0
-          15           0
-          16           0
-          17           0
-
-    Hours above the envelope
-    line  arrivals  departures  envelope  excess  hour
-       5        17          40         0      40  h3
-      12         2          29         8      21  h10
-
-    2 of 11 hours went above the envelope.
-    The table differs from the smooth curve by up to 2.2 departures.
-
-    """
+  stdout = envelope_report(
+    fewest: 1,
+    rows: [9, 8, 7, 6, 5, 4, 3, 2, 1] + List.filled(8, 0),
+    total: 11,
+    gap: "2.2",
+    above: [(5, 17, 40, 0, 40, "h3"), (12, 2, 29, 8, 21, "h10")],
+  )
 
   stderr = """
     runway: warning: line 5: 17 arrivals is far above the usual peak of 3
@@ -620,18 +522,7 @@ test "warnings are in the order of the input, with arrivals first" with scenario
 }
 
 test "a file of one hour gets no warning" with scenarios {
-  stdout = """
-    Capacity envelope
-    arrivals  departures
-          30         400
-
-    Hours above the envelope
-    none
-
-    0 of 1 hour went above the envelope.
-    The table differs from the smooth curve by up to 0.0 departures.
-
-    """
+  stdout = envelope_report(fewest: 30, rows: [400], total: 1, gap: "0.0")
 
   with_tool(() => {
     expect run_command("", input: "arrivals,departures\n30,400\n") == CommandResult { stdout }
@@ -675,7 +566,7 @@ test "a count gets a warning exactly when it's doubtful, and the report is as it
 
   input = as_csv(counts)
   counted = hours.parse(input)
-  stdout = envelope_report(counted, cover)
+  stdout = direct_report(counted, cover)
   with_tool(() => {
     expect run_command("--cover {cover}", input: input)
       == CommandResult { stdout, stderr: model_warnings(counts) }
@@ -685,34 +576,13 @@ test "a count gets a warning exactly when it's doubtful, and the report is as it
 test "a frontier is level, then bends at its corners, and skips a straight stretch" with scenarios {
   input = "hour,arrivals,departures\nh0,0,4\nh1,2,20\nh2,3,20\nh3,5,19\nh4,7,17\nh5,6,18\n"
     + "h6,4,12\nh7,8,11\nh8,9,10\nh9,9,3\nh10,1,19\n"
-  stdout = """
-    Capacity frontier
-    arrivals  departures
-           0          20
-           1          20
-           2          20
-           3          20
-           4          19
-           5          19
-           6          18
-           7          17
-           8          13
-           9          10
-
-    Corners
-    line  arrivals  departures  hour
-       4         3          20  h2
-       5         5          19  h3
-       6         7          17  h4
-      10         9          10  h8
-
-    Hours above the frontier
-    none
-
-    0 of 11 hours went above the frontier.
-    Most in an hour: arrivals 9, departures 20, together 24.
-
-    """
+  stdout = frontier_report(
+    fewest: 0,
+    rows: [20, 20, 20, 20, 19, 19, 18, 17, 13, 10],
+    corners: [(4, 3, 20, "h2"), (5, 5, 19, "h3"), (6, 7, 17, "h4"), (10, 9, 10, "h8")],
+    total: 11,
+    limits: (9, 20, 24),
+  )
 
   with_tool(() => {
     expect run_command("--frontier", input: input) == CommandResult { stdout }
@@ -752,30 +622,14 @@ test "the README's example of a frontier" with scenarios {
 test "a tie in lead goes by the counts together, and then by the departures" with scenarios {
   input = "hour,arrivals,departures\nh0,6,4\nh1,5,7\nh2,3,9\nh3,2,8\nh4,4,6\nh5,5,3\nh6,1,1\n"
     + "h7,2,2\n"
-  stdout = """
-    Capacity frontier
-    arrivals  departures
-           1           8
-           2           8
-           3           7
-           4           7
-           5           7
-           6           4
-
-    Corners
-    line  arrivals  departures  hour
-       5         2           8  h3
-       3         5           7  h1
-       2         6           4  h0
-
-    Hours above the frontier
-    line  arrivals  departures  frontier  excess  hour
-       4         3           9         7       2  h2
-
-    1 of 8 hours went above the frontier.
-    Most in an hour: arrivals 6, departures 8, together 12.
-
-    """
+  stdout = frontier_report(
+    fewest: 1,
+    rows: [8, 8, 7, 7, 7, 4],
+    corners: [(5, 2, 8, "h3"), (3, 5, 7, "h1"), (2, 6, 4, "h0")],
+    total: 8,
+    limits: (6, 8, 12),
+    above: [(4, 3, 9, 7, 2, "h2")],
+  )
 
   with_tool(() => {
     expect run_command("--frontier --cover 87.5", input: input) == CommandResult { stdout }
@@ -785,28 +639,14 @@ test "a tie in lead goes by the counts together, and then by the departures" wit
 test "a corner shows its first hour, and being set aside doesn't list an hour" with scenarios {
   input = "hour,arrivals,departures\nh0,1,10\nh1,4,12\nh2,2,10\nh3,4,12\nh4,3,30\nh5,5,6\n"
     + "h6,5,6\nh7,5,6\nh8,3,9\nh9,1,10\n"
-  stdout = """
-    Capacity frontier
-    arrivals  departures
-           1          12
-           2          12
-           3          12
-           4          12
-           5           6
-
-    Corners
-    line  arrivals  departures  hour
-       3         4          12  h1
-       7         5           6  h5
-
-    Hours above the frontier
-    line  arrivals  departures  frontier  excess  hour
-       6         3          30        12      18  h4
-
-    1 of 10 hours went above the frontier.
-    Most in an hour: arrivals 5, departures 12, together 16.
-
-    """
+  stdout = frontier_report(
+    fewest: 1,
+    rows: [12, 12, 12, 12, 6],
+    corners: [(3, 4, 12, "h1"), (7, 5, 6, "h5")],
+    total: 10,
+    limits: (5, 12, 16),
+    above: [(6, 3, 30, 12, 18, "h4")],
+  )
 
   with_tool(() => {
     expect run_command("--frontier --cover 80", input: input) == CommandResult { stdout }
@@ -816,43 +656,14 @@ test "a corner shows its first hour, and being set aside doesn't list an hour" w
 test "rows past the last corner are 0, and the warnings are as for the envelope" with scenarios {
   input = "hour,arrivals,departures\nh0,1,9\nh1,2,9\nh2,3,7\nh3,19,5\nh4,2,5\nh5,1,9\nh6,3,7\n"
     + "h7,2,9\nh8,12,0\nh9,3,7\nh10,4,2\n"
-  stdout = """
-    Capacity frontier
-    arrivals  departures
-           1           9
-           2           9
-           3           7
-           4           2
-           5           0
-           6           0
-           7           0
-           8           0
-           9           0
-          10           0
-          11           0
-          12           0
-          13           0
-          14           0
-          15           0
-          16           0
-          17           0
-          18           0
-          19           0
-
-    Corners
-    line  arrivals  departures  hour
-       3         2           9  h1
-       4         3           7  h2
-      12         4           2  h10
-
-    Hours above the frontier
-    line  arrivals  departures  frontier  excess  hour
-       5        19           5         0       5  h3
-
-    1 of 11 hours went above the frontier.
-    Most in an hour: arrivals 4, departures 9, together 11.
-
-    """
+  stdout = frontier_report(
+    fewest: 1,
+    rows: [9, 9, 7, 2] + List.filled(15, 0),
+    corners: [(3, 2, 9, "h1"), (4, 3, 7, "h2"), (12, 4, 2, "h10")],
+    total: 11,
+    limits: (4, 9, 11),
+    above: [(5, 19, 5, 0, 5, "h3")],
+  )
 
   stderr = "runway: warning: line 5: 19 arrivals is far above the usual peak of 4\n"
   with_tool(() => {
@@ -862,29 +673,13 @@ test "rows past the last corner are 0, and the warnings are as for the envelope"
 
 test "hours that repeat stay corners when one of them is set aside" with scenarios {
   input = "hour,arrivals,departures\nh0,0,12\nh1,0,12\nh2,6,0\nh3,6,0\nh4,2,5\n"
-  stdout = """
-    Capacity frontier
-    arrivals  departures
-           0          12
-           1          10
-           2           8
-           3           6
-           4           4
-           5           2
-           6           0
-
-    Corners
-    line  arrivals  departures  hour
-       2         0          12  h0
-       4         6           0  h2
-
-    Hours above the frontier
-    none
-
-    0 of 5 hours went above the frontier.
-    Most in an hour: arrivals 6, departures 12, together 12.
-
-    """
+  stdout = frontier_report(
+    fewest: 0,
+    rows: [12, 10, 8, 6, 4, 2, 0],
+    corners: [(2, 0, 12, "h0"), (4, 6, 0, "h2")],
+    total: 5,
+    limits: (6, 12, 12),
+  )
 
   with_tool(() => {
     expect run_command("--frontier --cover 80", input: input) == CommandResult { stdout }
@@ -893,22 +688,13 @@ test "hours that repeat stay corners when one of them is set aside" with scenari
 
 test "a frontier of one hour with no name has no commas in its numbers" with scenarios {
   input = "departures,arrivals\n3400,1200\n"
-  stdout = """
-    Capacity frontier
-    arrivals  departures
-        1200        3400
-
-    Corners
-    line  arrivals  departures  hour
-       2      1200        3400
-
-    Hours above the frontier
-    none
-
-    0 of 1 hour went above the frontier.
-    Most in an hour: arrivals 1200, departures 3400, together 4600.
-
-    """
+  stdout = frontier_report(
+    fewest: 1200,
+    rows: [3400],
+    corners: [(2, 1200, 3400, "")],
+    total: 1,
+    limits: (1200, 3400, 4600),
+  )
 
   with_tool(() => {
     expect run_command("--frontier --cover 0.01", input: input) == CommandResult { stdout }
@@ -977,10 +763,9 @@ fn check_frontier(counts: [(Count, Count)], cover: Cover) {
   expect printed_rows(sections[2]) == above
   expect above.size <= allowed
 
-  total = if counts.size == 1 { "1 hour" } else { "{counts.size} hours" }
   last = kept.size - 1
   expect sections[3]
-    == "{above.size} of {total} went above the frontier.\n"
+    == count_text("frontier", above.size, counts.size)
       + "Most in an hour: arrivals {kept.map(hour => hour.0).sorted()[last]}, "
       + "departures {kept.map(hour => hour.1).sorted()[last]}, "
       + "together {kept.map(hour => hour.0 + hour.1).sorted()[last]}.\n"
@@ -1010,31 +795,14 @@ test "and it does for four days at any airport" (airport: helpers.Airport, day: 
 }
 
 test "from zero, a frontier repeats its first row" with scenarios {
-  stdout = """
-    Capacity frontier
-    arrivals  departures
-           0          20
-           1          20
-           2          20
-           3          18
-           4          16
-           5          14
-           6          12
-           7          11
-
-    Corners
-    line  arrivals  departures  hour
-       3         2          20  06:00
-       9         7          11  12:00
-
-    Hours above the frontier
-    line  arrivals  departures  frontier  excess  hour
-       6         5          19        14       5  09:00
-
-    1 of 10 hours went above the frontier.
-    Most in an hour: arrivals 7, departures 20, together 22.
-
-    """
+  stdout = frontier_report(
+    fewest: 0,
+    rows: [20, 20, 20, 18, 16, 14, 12, 11],
+    corners: [(3, 2, 20, "06:00"), (9, 7, 11, "12:00")],
+    total: 10,
+    limits: (7, 20, 22),
+    above: [(6, 5, 19, 14, 5, "09:00")],
+  )
 
   with_tool(() => {
     expect run_command("morning.csv --from-zero --cover 90 --frontier") == CommandResult { stdout }
@@ -1044,32 +812,14 @@ test "from zero, a frontier repeats its first row" with scenarios {
 test "an added row repeats the table's first row, and not the hour above it" with scenarios {
   input = "hour,arrivals,departures\n06:00,3,140\n07:00,4,12\n08:00,5,14\n09:00,6,13\n"
     + "10:00,7,10\n11:00,5,9\n12:00,4,14\n13:00,6,11\n14:00,7,8\n15:00,5,12\n"
-  stdout = """
-    Capacity frontier
-    arrivals  departures
-           0          14
-           1          14
-           2          14
-           3          14
-           4          14
-           5          14
-           6          13
-           7          10
-
-    Corners
-    line  arrivals  departures  hour
-       4         5          14  08:00
-       5         6          13  09:00
-       6         7          10  10:00
-
-    Hours above the frontier
-    line  arrivals  departures  frontier  excess  hour
-       2         3         140        14     126  06:00
-
-    1 of 10 hours went above the frontier.
-    Most in an hour: arrivals 7, departures 14, together 19.
-
-    """
+  stdout = frontier_report(
+    fewest: 0,
+    rows: [14, 14, 14, 14, 14, 14, 13, 10],
+    corners: [(4, 5, 14, "08:00"), (5, 6, 13, "09:00"), (6, 7, 10, "10:00")],
+    total: 10,
+    limits: (7, 14, 19),
+    above: [(2, 3, 140, 14, 126, "06:00")],
+  )
 
   stderr = "runway: warning: line 2: 140 departures is far above the usual peak of 14\n"
   with_tool(() => {
@@ -1080,24 +830,7 @@ test "an added row repeats the table's first row, and not the hour above it" wit
 
 test "from zero, a level envelope repeats its first row" with scenarios {
   input = "hour,arrivals,departures\n06:00,3,12\n07:00,4,12\n08:00,5,12\n09:00,6,12\n10:00,4,7\n"
-  stdout = """
-    Capacity envelope
-    arrivals  departures
-           0          12
-           1          12
-           2          12
-           3          12
-           4          12
-           5          12
-           6          12
-
-    Hours above the envelope
-    none
-
-    0 of 5 hours went above the envelope.
-    The table differs from the smooth curve by up to 0.1 departures.
-
-    """
+  stdout = envelope_report(fewest: 0, rows: List.filled(7, 12), total: 5, gap: "0.1")
 
   with_tool(() => {
     expect run_command("--from-zero", input: input) == CommandResult { stdout }
@@ -1106,22 +839,7 @@ test "from zero, a level envelope repeats its first row" with scenarios {
 
 test "so does an envelope of one row" with scenarios {
   input = "hour,arrivals,departures\n06:00,4,9\n"
-  stdout = """
-    Capacity envelope
-    arrivals  departures
-           0           9
-           1           9
-           2           9
-           3           9
-           4           9
-
-    Hours above the envelope
-    none
-
-    0 of 1 hour went above the envelope.
-    The table differs from the smooth curve by up to 0.0 departures.
-
-    """
+  stdout = envelope_report(fewest: 0, rows: List.filled(5, 9), total: 1, gap: "0.0")
 
   with_tool(() => {
     expect run_command("--from-zero", input: input) == CommandResult { stdout }
@@ -1131,24 +849,9 @@ test "so does an envelope of one row" with scenarios {
 test "from zero, the same hours are above the envelope" with scenarios {
   input = "hour,arrivals,departures\n06:00,2,12\n07:00,3,12\n08:00,4,12\n09:00,5,12\n10:00,3,15\n"
     + "11:00,2,12\n12:00,3,12\n13:00,4,12\n14:00,5,12\n15:00,4,6\n"
-  stdout = """
-    Capacity envelope
-    arrivals  departures
-           0          12
-           1          12
-           2          12
-           3          12
-           4          12
-           5          12
-
-    Hours above the envelope
-    line  arrivals  departures  envelope  excess  hour
-       6         3          15        12       3  10:00
-
-    1 of 10 hours went above the envelope.
-    The table differs from the smooth curve by up to 0.2 departures.
-
-    """
+  stdout = envelope_report(fewest: 0, rows: List.filled(6, 12), total: 10, gap: "0.2", above: [
+    (6, 3, 15, 12, 3, "10:00"),
+  ])
 
   with_tool(() => {
     expect run_command("--from-zero --cover 90", input: input) == CommandResult { stdout }
@@ -1157,21 +860,7 @@ test "from zero, the same hours are above the envelope" with scenarios {
 
 test "nothing is added if an hour has no arrivals" with scenarios {
   input = "hour,arrivals,departures\n06:00,0,10\n07:00,1,8\n08:00,2,6\n09:00,3,4\n10:00,1,3\n"
-  stdout = """
-    Capacity envelope
-    arrivals  departures
-           0          10
-           1           8
-           2           6
-           3           4
-
-    Hours above the envelope
-    none
-
-    0 of 5 hours went above the envelope.
-    The table differs from the smooth curve by up to 0.1 departures.
-
-    """
+  stdout = envelope_report(fewest: 0, rows: [10, 8, 6, 4], total: 5, gap: "0.1")
 
   with_tool(() => {
     expect run_command("--from-zero", input: input) == CommandResult { stdout }
