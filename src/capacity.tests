@@ -1,5 +1,5 @@
 import ./exceedances
-import ./helpers { Airport, drawn_counts, hours_of }
+import ./helpers { Airport, Few, drawn_counts, hours_of }
 
 test "a capacity that obeys the rules is recovered exactly" {
   capacity = estimate(Airport.straight.year(), 99)
@@ -114,8 +114,6 @@ fn check_unbeaten(hours: [Hour], cover: Cover) {
     }
   }
 }
-
-type Few = Int where 0 <= it <= 30
 
 test "no straight table that meets the cover is lower somewhere and higher nowhere" (
   numbers: [u16; 31],

@@ -13,7 +13,13 @@ pub fn points_of(counts: [(Count, Count)]) -> List<Point> {
 
 pub fn span_of(first: Count, last: Count) -> Span { Span { first, last } }
 
-// Two digits of a drawn number make an hour. A small base gives many ties, and a large one few.
+// Few enough values that hours often tie or repeat.
+pub type Few = Int where 0 <= it <= 30
+
+// A base for `drawn_counts`. A small one gives many ties, and a large one few.
+pub type Base = Int where 2 <= it <= 82
+
+// Two digits of a drawn number make an hour.
 pub fn drawn_counts(numbers: [u16], base: Int) -> List<(Count, Count)> {
   numbers.map(number => (Count(number % base), Count(number / base % base)))
 }

@@ -2,7 +2,7 @@
 import tasks
 import server/scenarios { CommandResult, run_command, start_command }
 import ./command/reports { count_text, envelope_report, frontier_report, table_text }
-import ./helpers
+import ./helpers { Base, Few }
 import ./hours { Count }
 import ./model
 
@@ -251,9 +251,6 @@ test "damaged input doesn't crash or hang the program" (position: u16, new_byte:
   )
 }
 
-// Few enough values that hours often tie or repeat.
-type Few = Int where 0 <= it <= 30
-
 // Returns the numbers in each row of a printed section, which begins with a title and a header.
 fn printed_rows(section: Str) -> List<List<Int>> {
   section.lines()[2..].map(line => line.words().filter_map(word => word.to_int()))
@@ -263,41 +260,21 @@ fn as_csv(counts: [(Count, Count)]) -> Text {
   "arrivals,departures\n" + counts.map(hour => "{hour.0},{hour.1}\n").join("")
 }
 
-// A slow model of the usual peak, which sets the highest hours aside one at a time.
-fn model_peak(counts: [Count]) -> Count? {
-  var left = copy counts
-  while (counts.size - left.size) * 10 < counts.size {
-    _ = left.remove(left.find_max_by(count => count) else panic("there is a count"))
-  }
-
-  left.max()
-}
-
-fn model_warnings(counts: [(Count, Count)]) -> Text {
-  arrivals_peak = model_peak(counts.map(hour => hour.0)) else return ""
-  departures_peak = model_peak(counts.map(hour => hour.1)) else return ""
-  var lines = ""
-  for index, (arrivals, departures) in counts {
-    for (count, kind, peak) in [
-      (arrivals, "arrivals", arrivals_peak),
-      (departures, "departures", departures_peak),
-    ] {
-      if count - peak - peak <= 10 { continue }
-      lines.add("runway: warning: line {index + 2}: ")
-      lines.add("{count} {kind} is far above the usual peak of {peak}\n")
-    }
-  }
-
-  lines
-}
-
-// Runs the command on these hours, and checks every rule on the report that it prints.
-fn check_report(counts: [(Count, Count)], cover: Cover) {
-  ran = run_command("--cover {cover}", input: as_csv(counts))
+// Runs the command on these hours, expects a report with `size` sections and just the model's
+// warnings, and returns those sections.
+fn printed_sections(args: Str, counts: [(Count, Count)], size: Size) -> List<Text> {
+  ran = run_command(args, input: as_csv(counts))
   expect ran.exit_code == 0
-  expect ran.stderr == model_warnings(counts)
-  sections = ran.stdout.split_text("\n\n").list()
-  expect sections.size == 3
+  expect ran.stderr == model.warnings(counts)
+  sections = ran.stdout.split_text("\n\n").map(section => "{section}")
+  expect sections.size == size
+  sections
+}
+
+// Checks every rule on the report that the command prints for these hours.
+fn check_envelope(counts: [(Count, Count)], cover: Cover) {
+  args = "--cover {cover}"
+  sections = printed_sections(args, counts, size: 3)
 
   rows = printed_rows(sections[0])
   seen = counts.map(hour => hour.0).sorted()
@@ -337,14 +314,14 @@ fn check_report(counts: [(Count, Count)], cover: Cover) {
       + "The table differs from the smooth curve by up to {gap.to_fixed(1)} departures.\n"
 
   // The order of the rows changes neither the table nor the summary.
-  reordered = run_command("--cover {cover}", input: as_csv(counts.reversed())).stdout
-  expect reordered.starts_with("{sections[0]}\n\n") and reordered.ends_with("\n{sections[2]}")
+  reordered = printed_sections(args, counts.reversed(), size: 3)
+  expect reordered[0] == sections[0] and reordered[2] == sections[2]
 }
 
 test "what's printed obeys every rule" (first: (Few, Few), rest: List<(Few, Few)>, cover: Cover)
     with scenarios {
   counts = (rest + [first]).map(hour => (Count(hour.0), Count(hour.1)))
-  with_tool(() => check_report(counts, cover))
+  with_tool(() => check_envelope(counts, cover))
 }
 
 // Generated lists are too short for any count to be stray, so this adds them to a month of hours.
@@ -357,7 +334,7 @@ test "what's printed obeys every rule when some counts are stray" (
   days = airport.year()[..720].filter(hour => hour.arrivals >= 20)
   var counts = days.map(hour => (hour.arrivals, hour.departures))
   for (arrivals, departures) in strays { counts.push((arrivals, departures)) }
-  with_tool(() => check_report(counts, each(cover, 100)))
+  with_tool(() => check_envelope(counts, each(cover, 100)))
 }
 
 test "by default, one hour in a hundred may be above the table" with scenarios {
@@ -569,7 +546,7 @@ test "a count gets a warning exactly when it's doubtful, and the report is as it
   stdout = direct_report(counted, cover)
   with_tool(() => {
     expect run_command("--cover {cover}", input: input)
-      == CommandResult { stdout, stderr: model_warnings(counts) }
+      == CommandResult { stdout, stderr: model.warnings(counts) }
   })
 }
 
@@ -730,11 +707,8 @@ test "a corner's name can't forge a row or drive the terminal" with scenarios {
 
 // Runs the command on these hours, and compares all of its report with the slow model's.
 fn check_frontier(counts: [(Count, Count)], cover: Cover) {
-  ran = run_command("--frontier --cover {cover}", input: as_csv(counts))
-  expect ran.exit_code == 0
-  expect ran.stderr == model_warnings(counts)
-  sections = ran.stdout.split_text("\n\n").list()
-  expect sections.size == 4
+  args = "--frontier --cover {cover}"
+  sections = printed_sections(args, counts, size: 4)
 
   var allowed = 0
   while (counts.size - allowed - 1) * 10_000 >= counts.size * cover.units { allowed += 1 }
@@ -771,8 +745,7 @@ fn check_frontier(counts: [(Count, Count)], cover: Cover) {
       + "together {kept.map(hour => hour.0 + hour.1).sorted()[last]}.\n"
 
   // The order of the rows changes neither the table nor the corners' counts.
-  again = run_command("--frontier --cover {cover}", input: as_csv(counts.sorted())).stdout
-  reordered = again.split_text("\n\n").list()
+  reordered = printed_sections(args, counts.sorted(), size: 4)
   expect reordered[0] == sections[0] and reordered[3] == sections[3]
   expect printed_rows(reordered[1]).map(corner => (corner[1], corner[2]))
     == corners.map(corner => (corner[1], corner[2]))
@@ -781,10 +754,10 @@ fn check_frontier(counts: [(Count, Count)], cover: Cover) {
 test "the frontier's report matches a slow model" (
   numbers: [u16; 31],
   size: Few,
-  base: Slip,
+  base: Base,
   cover: Cover,
 ) with scenarios {
-  counts = helpers.drawn_counts(numbers[..size + 1], base + 2)
+  counts = helpers.drawn_counts(numbers[..size + 1], base)
   with_tool(() => check_frontier(counts, cover))
 }
 
@@ -898,11 +871,11 @@ test "--from-zero takes no value, and bad input is still refused" with scenarios
 test "--from-zero adds the missing rows, and changes nothing else" (
   numbers: [u16; 31],
   size: Few,
-  base: Slip,
+  base: Base,
   least_arrivals: Few,
   cover: Cover,
 ) with scenarios {
-  drawn = helpers.drawn_counts(numbers[..size + 1], base + 2)
+  drawn = helpers.drawn_counts(numbers[..size + 1], base)
   counts = drawn.map(hour => (Count(hour.0 + least_arrivals), hour.1))
   is_frontier = each(false, true)
   args = if is_frontier { "--cover {cover} --frontier" } else { "--cover {cover}" }

@@ -1,5 +1,5 @@
-// A slow model of the frontier, written from the rules in NOTES.md. It shares no code with the
-// program.
+// Slow models of the frontier and of the warnings, written from the rules in NOTES.md and
+// README.md. They share no code with the program.
 import ./hours { Count }
 
 pub fn lead(counts: [(Count, Count)], allowed: Int, hour: (Count, Count)) -> Int {
@@ -50,4 +50,33 @@ pub fn row(bends: [(Count, Count)], arrivals: Int) -> Int {
   }
 
   bends[0].1
+}
+
+// Finds the usual peak by setting the highest hours aside one at a time.
+fn usual_peak(counts: [Count]) -> Count? {
+  var left = copy counts
+  while (counts.size - left.size) * 10 < counts.size {
+    _ = left.remove(left.find_max_by(count => count) else panic("there is a count"))
+  }
+
+  left.max()
+}
+
+// What's written on standard error, if the first hour is on line 2.
+pub fn warnings(counts: [(Count, Count)]) -> Text {
+  arrivals_peak = usual_peak(counts.map(hour => hour.0)) else return ""
+  departures_peak = usual_peak(counts.map(hour => hour.1)) else return ""
+  var lines = ""
+  for index, (arrivals, departures) in counts {
+    for (count, kind, peak) in [
+      (arrivals, "arrivals", arrivals_peak),
+      (departures, "departures", departures_peak),
+    ] {
+      if count - peak - peak <= 10 { continue }
+      lines.add("runway: warning: line {index + 2}: ")
+      lines.add("{count} {kind} is far above the usual peak of {peak}\n")
+    }
+  }
+
+  lines
 }
