@@ -124,7 +124,7 @@ test "no straight table that meets the cover is lower somewhere and higher nowhe
   check_unbeaten(hours_of(drawn_counts(numbers[..size + 1], base + 2)), each(cover, 100))
 }
 
-test "nor is one in a month at any airport, with stray counts on either side" (
+test "no straight table beats a month at any airport, with stray counts on either side" (
   airport: Airport,
   month: u8,
   drawn: [(u8, u8)?; 4],
@@ -155,7 +155,7 @@ test "quiet hours with stray arrival counts don't move any airport's rows" {
   expect largest_shift(each(Airport.all).year(), freaks, 99) == 0
 }
 
-test "nor do they tilt the table if the file is short, or they're too common to be stray" {
+test "quiet far-off hours don't tilt the table in a short file, or when too common to be stray" {
   expect largest_shift(Airport.flat.year()[..48], [(500, 10)], 99) == 0
   expect largest_shift(Airport.flat.year(), List.filled(100, (999, 0)), 99) == 0
 }
@@ -239,7 +239,7 @@ test "mistyped hours that the cover can leave out don't raise the table" (
   check_freaks_ignored(hours, hours, freaks, cover)
 }
 
-test "nor do they when it has to reach departure rushes, with stray counts or not" (
+test "mistyped hours don't raise a table that has to reach departure rushes, stray or not" (
   airport: Airport,
   rush: (u8, u8),
   rushes: u8,
@@ -250,6 +250,18 @@ test "nor do they when it has to reach departure rushes, with stray counts or no
   days = airport.year().filter(hour => hour.arrivals >= 20)
   others = days + hours_of(List.filled(rushes % 50, (rush.0 % 11, rush.1)))
   check_freaks_ignored(days, others, freaks, if is_strict { 99.9 } else { 99 })
+}
+
+// A generated test found this case.
+test "one mistyped hour doesn't raise a week whose capacity is level and then steep" {
+  week = copy Airport.level_then_steep.year()[..168]
+  check_freaks_ignored(week, week, [(0, 400)], 98)
+}
+
+// A generated test found this case.
+test "one mistyped hour doesn't raise a curved year of busy hours, at a cover of 99.9" {
+  days = Airport.curved.year().filter(hour => hour.arrivals >= 20)
+  check_freaks_ignored(days, days, [(0, 400)], 99.9)
 }
 
 type FarOff = Int where 60 <= it <= 999
@@ -274,6 +286,11 @@ test "quiet hours with far-off arrival counts don't raise the table, up to a ten
   var quiet = List<(Count, Count)>()
   for (arrivals, repeats) in far_off { quiet.grow_by(repeats % (size / 20 + 1), (arrivals, 0)) }
   check_quiet_ignored(airport.year()[..size], quiet, if is_strict { 99 } else { 90 })
+}
+
+// A generated test found this case.
+test "one quiet far-off hour doesn't raise two days whose capacity is level and then steep" {
+  check_quiet_ignored(Airport.level_then_steep.year()[..48], [(68, 0)], 90)
 }
 
 // Returns the envelope at a cover that lets just this many hours be above it.
@@ -319,6 +336,12 @@ test "stray hours with too many arrivals cost the other rows no more than an all
   check_strays_cost(usual, far, far.size + spare)
 }
 
+// A generated test found this case.
+test "two equal strays cost a month with gaps in its arrivals no more than two allowed hours" {
+  month = Airport.straight.year()[24 * 107..][..720].filter(hour => hour.arrivals % 10 < 7)
+  check_strays_cost(month, [(60, 19), (60, 19)], 5)
+}
+
 test "a busy stray is left out beside other odd hours" {
   (odd, allowed): (List<(Count, Count)>, Size) = each(
     // The cover can only leave out one of the strays.
@@ -332,16 +355,6 @@ test "a busy stray is left out beside other odd hours" {
   rows: List<Int> = [18, 16, 15, 14, 13, 12, 11]
   usual = List<(Count, Count)>.filled_by(720, hour => (hour % 7, rows[hour % 7]))
   expect envelope_allowing(hours_of(usual + odd), allowed).table.departures[..7] == rows
-}
-
-test "odd hours that the generated tests have found" {
-  month = Airport.straight.year()[24 * 107..][..720].filter(hour => hour.arrivals % 10 < 7)
-  check_strays_cost(month, [(60, 19), (60, 19)], 5)
-  week = copy Airport.level_then_steep.year()[..168]
-  check_freaks_ignored(week, week, [(0, 400)], 98)
-  check_quiet_ignored(week[..48], [(68, 0)], 90)
-  days = Airport.curved.year().filter(hour => hour.arrivals >= 20)
-  check_freaks_ignored(days, days, [(0, 400)], 99.9)
 }
 
 test "the table runs from the fewest arrivals to the most, with no gaps" {

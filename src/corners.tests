@@ -46,7 +46,7 @@ test "the corners and the heights match a slow model" (first: u16, rest: List<u1
   check_against_model(drawn_counts(rest + [first], base), base + 1)
 }
 
-test "and they do for every choice of the most departures at five arrival counts" {
+test "the corners and the heights match a slow model for every choice at five arrival counts" {
   for choice in 1..6.pow(5) {
     // A digit of 5 leaves that arrival count without an hour.
     var counts = List<(Count, Count)>()

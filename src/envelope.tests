@@ -13,7 +13,10 @@ test "a slope of one half becomes a slope of one, and then none" {
 }
 
 // The highest convex table is the highest of the level or falling lines that fit under the heights.
-test "matches the best of every line with a whole slope" (first: u8, rest: List<u8>) {
+test "the table under some heights is the best of every line with a whole slope" (
+  first: u8,
+  rest: List<u8>,
+) {
   var heights: List<Size> = [first]
   for height in rest { heights.push(height) }
   if each(false, true) { heights.sort_by(height => -height) }

@@ -25,7 +25,7 @@ test "hours that are too many to leave above the table aren't freaks" {
   expect set_aside_from([(5, 90), (5, 90), (5, 400)], 2) == ([90, 90, 0], 1)
 }
 
-test "nor are more than a tenth of the hours" {
+test "no more than a tenth of the hours are freaks" {
   expect set_aside_from(List.filled(11, (5, 90)), 50) == (List.filled(11, 0), 39)
   expect set_aside_from(List.filled(12, (5, 90)), 50) is none
 }

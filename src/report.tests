@@ -20,7 +20,7 @@ test "the last line gives the largest gap, at any row and on either side of the 
     == "The table differs from the smooth curve by up to {gap} departures."
 }
 
-test "the line before it counts the hours" {
+test "the summary counts the hours above the envelope" {
   heights = [10.0, 8.0, 7.0]
   expect summary_lines([(5, 10)], heights)[0] == "0 of 1 hour went above the envelope."
   many = List<(Count, Count)>.filled(1000, (8, 8)) + [(4, 12)]

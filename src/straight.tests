@@ -15,7 +15,7 @@ test "a table keeps its bend if each straight one that meets the cover is higher
   expect rows_of([9, 6, 5], [(0, 8), (1, 6), (2, 5)], 0) == [9, 6, 5]
 }
 
-test "of the straight tables that beat it, the lowest on average wins, and then the gentlest" {
+test "of the straight tables that beat an envelope, the lowest wins, and then the gentlest" {
   expect rows_of([9, 6, 5], [(0, 7), (1, 6), (2, 1)], 0) == [7, 6, 5]
   expect rows_of([9, 6, 5], [(0, 7), (1, 2), (2, 1)], 0) == [7, 4, 1]
   expect rows_of([9, 6, 5], [(0, 8), (0, 4), (2, 4)], 1) == [4, 4, 4]
@@ -32,7 +32,7 @@ test "rows for stray counts may rise, and their hours count toward the cover" {
   expect straightened(envelope, hours, 1, span_of(1, 3)).table.departures == [13, 9, 5, 1, 1]
 }
 
-test "one that ends at zero and covers more than it has to goes lower still" {
+test "a straight table that ends at zero and covers more than it has to goes lower still" {
   hours = hours_of([(0, 7), (2, 2), (4, 9)])
   envelope = Envelope.under(0, [7, 6, 5, 4, 3])
   expect straightened(envelope, hours, 1, span_of(2, 4)).table.departures == [7, 5, 3, 1, 0]

@@ -50,7 +50,7 @@ test "from zero, a level envelope repeats its first row" with scenarios {
   })
 }
 
-test "so does an envelope of one row" with scenarios {
+test "from zero, an envelope of one row repeats that row" with scenarios {
   input = "hour,arrivals,departures\n06:00,4,9\n"
   stdout = envelope_report(fewest: 0, rows: List.filled(5, 9), total: 1, gap: "0.0")
 

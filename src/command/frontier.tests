@@ -219,8 +219,11 @@ test "the frontier's report matches a slow model" (
   with_tool(() => check_frontier(counts, cover))
 }
 
-test "and it does for four days at any airport" (airport: helpers.Airport, day: u8, cover: Cover)
-    with scenarios {
+test "the frontier's report matches a slow model for four days at any airport" (
+  airport: helpers.Airport,
+  day: u8,
+  cover: Cover,
+) with scenarios {
   days = airport.year()[24 * Int(day)..][..96].map(hour => (hour.arrivals, hour.departures))
   with_tool(() => check_frontier(days, each(cover, 95)))
 }
