@@ -17,9 +17,10 @@
 
 ## Other rules
 ### The envelope
-- A stray arrival count doesn't stretch the smooth curve. A count is stray if it's among the 1% of hours with the most arrivals, or the fewest, and is cut off from the others by a gap of more than one plus an eighth of the range that's left without those two 1%. So a file of under 100 hours has none. Beyond the curve, the table stays level toward more arrivals and carries on its first step toward fewer, and the report's last line leaves those rows out.
+- A curve's table is the highest one under the rounded curve that keeps rules 1 and 2. It's extended to any counts that the curve doesn't reach, and then every row moves by the same amount, stopping at zero, to the lowest level that meets the cover.
+- A stray arrival count doesn't stretch the smooth curve. A count is *stray* if it's among the 1% of hours with the most arrivals, or the fewest, and is cut off from the others by a gap of more than one plus an eighth of the range that's left without those two 1%. So a file of under 100 hours has none. Beyond the curve, the table stays level toward more arrivals and carries on its first step toward fewer, and the report's last line leaves those rows out.
 - The other curves below are tried too, alone and together. The one that's printed is the one whose table has the lowest sum over the arrival counts that occur and aren't stray. In a tie, the plainer one wins.
-  - One that ignores the freak hours. Hours are measured from a rough curve that leaves a quarter of them above it. A freak is higher than any hour that has to be covered, by one plus an eighth of that curve's height. At most a tenth of the hours are freaks.
+  - One that ignores the freak hours. Hours are measured from a rough curve that leaves a quarter of them above it. A *freak* is higher than any hour that has to be covered, by one plus an eighth of that curve's height. At most a tenth of the hours are freaks.
   - One that starts at the fewest arrivals, if a stray hour there has more departures than the rough curve's start.
   - One that ends before a gap in the arrival counts, if the gap is more than one plus an eighth of the range below it, and at most a tenth of the hours lie beyond it.
 - A table is *straight* if it's level, or falls by the same whole step in every row, over the counts that aren't stray. It has no negative row, and is level if there's only one such count. It's extended to the stray counts like any other, and their hours count toward its cover.
@@ -37,15 +38,21 @@
 - The last line gives the most arrivals, the most departures and the most together, each among the kept hours, and without commas.
 - A million hours take only seconds, whatever the counts and the cover.
 
-### Both
-- Every row is an hour of its own, even if its name repeats, as it does when the clocks go back.
-- A row that `--from-zero` adds repeats the first row's departures, unless the table is an envelope that falls. Then each is higher than the next by the envelope's first step, to keep rule 2.
-- An added row isn't marked, is never a corner, and doesn't count toward the difference from the smooth curve.
-- Column names are matched in any case and order. A second `arrivals` or `departures` is refused, but other headings may repeat or be blank. Lines that are empty or hold only spaces are ignored, and so are spaces around a count or a name, quoted or not. That includes no-break and other Unicode spaces, except outside a cell's quotes. A blank count is refused, even if its whole row is commas.
-- A CR by itself in a quoted cell or heading counts as a line break, since some programs end lines that way.
-- A row that runs past its line is refused for that, whatever else is wrong with it. A quote that opens on a row's first line and never closes is reported as not closed.
-- A heading with a comma after a line break is refused for that, whatever else is wrong with the header, unless its quote never closes.
-- Warnings are written before the fit and the report. So a run that ends with 3, 4 or 141 still has them.
+### Both tables
+- `--cover` is above 0 and at most 100, with up to two decimal places. The number of hours that it allows above the table is rounded down.
 - The order of the rows changes neither the table nor the corners' counts.
-- `--cover` takes up to two decimal places. The number of hours that it allows above the table is rounded down.
+- A row that `--from-zero` adds repeats the first row's departures, unless the table is an envelope that falls. Then each is higher than the next by the envelope's first step, to keep rule 2. An added row isn't marked, is never a corner, and doesn't count toward the difference from the smooth curve.
 - Control characters in an hour's name are printed as U+FFFD.
+
+### The input
+- Every row is an hour of its own, even if its name repeats, as it does when the clocks go back.
+- Column names are matched in any case and order. A second `arrivals` or `departures` is refused, but other headings may repeat or be blank.
+- Lines that are empty or hold only spaces are ignored, and so are spaces around a count or a name, quoted or not. That includes no-break and other Unicode spaces, except outside a cell's quotes. A blank count is refused, even if its whole row is commas.
+- A row with a line break in a quoted cell, as when `"` is used as a ditto mark, is refused for that, with the line on which it begins, whatever else is wrong with it. A quote that opens on a row's first line and never closes is reported as not closed.
+- A heading may span lines. One with a comma after a line break is refused for that, with the line on which the header begins, whatever else is wrong with the header, unless its quote never closes.
+- A CR by itself in a quoted cell or heading counts as a line break, since some programs end lines that way.
+
+### Warnings
+- Arrivals and departures are taken separately. The highest tenth of the hours, rounded up, is set aside, and the highest count that's left is the *usual peak*. A file of one hour has none. A count is *doubtful* if it's more than twice its usual peak plus 10, whatever the cover.
+- A warning gives the line, the count and its usual peak. An hour's arrivals come before its departures.
+- Warnings are written before the fit and the report, so a run that ends with 3, 4 or 141 still has them. One that's refused for its input or options has none. They change neither the report nor the exit code, even if they can't be written.

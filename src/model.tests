@@ -1,5 +1,5 @@
-// Slow models of the frontier and of the warnings, written from the rules in NOTES.md and
-// README.md. They share no code with the program.
+// Slow models of the frontier and of the warnings, written from the rules in NOTES.md. They share
+// no code with the program.
 import ./hours { Count }
 
 pub fn lead(counts: [(Count, Count)], allowed: Int, hour: (Count, Count)) -> Int {

@@ -8,7 +8,7 @@ import ../model
 import ./reports { count_text, frontier_report }
 import ./running { printed_rows, printed_sections }
 
-test "the README's example of a frontier" with scenarios {
+test "the morning's frontier, with its layout spelled out" with scenarios {
   stdout = """
     Capacity frontier
     arrivals  departures
