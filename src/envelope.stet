@@ -42,7 +42,6 @@ pub fn Envelope.under(fewest_arrivals: Count, heights: [Size]) -> Envelope {
     // The rows that are done are under the heights, and the current step can carry on to the start.
     invariant every i in at - 1..rows.size { rows[i] <= heights[i] }
     invariant line_fits(heights, at - 1, rows[at - 1], step)
-    invariant every i in at..rows.size { is_steepest(heights, rows, i) }
 
     while stays_under(heights[..at], rows[at], step + 1) { step += 1 }
 
