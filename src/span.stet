@@ -18,5 +18,10 @@ pub fn Span.counts(self) -> List<Count> { List<Count>.filled_by(@size(), at => @
 
 // Returns those of its arrival counts that some hour has, once each and in rising order.
 pub fn Span.counts_in(self, hours: [Hour]) -> List<Count> {
-  Set.of(hours.map(hour => hour.arrivals)).keys().filter(count => @first <= count <= @last).sorted()
+  var occurs = List.filled(@size(), false)
+  for hour in hours {
+    if @first <= hour.arrivals <= @last { occurs[hour.arrivals - @first] = true }
+  }
+
+  @counts().filter(count => occurs[count - @first])
 }
